@@ -1,0 +1,120 @@
+// The account of every pint that has got in. Only this file can move water, and each move has to
+// keep the account in balance.
+import ./frame { Route, Spot, Timber, spot_count }
+import ./rooms { Room }
+
+pub type Pints = Int where it >= 0
+
+pub const bucket_pints = 16
+const timber_pints = 8
+const room_pints = 12
+
+const timber_count = Timber.all.size
+const room_count = Room.all.size
+
+pub type Water {
+  pub readonly entered: Pints = 0,
+  pub readonly dried: Pints = 0,
+  pub readonly drained: Pints = 0,
+  carried_out: Pints = 0,
+  in_buckets: [Pints; spot_count] = [0; spot_count],
+  in_timbers: [Pints; timber_count] = [0; timber_count],
+  in_rooms: [Pints; room_count] = [0; room_count],
+}
+  // Every drop that enters is caught, soaked up, dried or drained away.
+  claim @entered
+    == (@in_buckets.sum() + @carried_out)
+      + (@in_timbers.sum() + @in_rooms.sum())
+      + @dried
+      + @drained
+  claim every pints in @in_buckets { pints <= bucket_pints }
+
+pub fn Water.new() -> Water { Water {} }
+
+// This counts what the porters have carried out, as well as what's still in the buckets.
+pub fn Water.caught(self) -> Int { @in_buckets.sum() + @carried_out }
+pub fn Water.soaked(self) -> Int { @in_timbers.sum() + @in_rooms.sum() }
+
+pub fn Water.in_bucket(self, spot: Spot) -> Pints { @in_buckets[spot] }
+pub fn Water.in_timber(self, timber: Timber) -> Pints { @in_timbers[Int(timber)] }
+pub fn Water.in_room(self, room: Room) -> Pints { @in_rooms[Int(room)] }
+
+// Lets in an hour of one leak, and follows it until it's all accounted for. Returns how much of it
+// reached the end of its route.
+pub fn Water.let_in(edit self, pints: Pints, route: Route, buckets: [Spot]) -> Pints {
+  claim @entered == old @entered + pints
+  claim result <= pints
+
+  // No timber gets wet unless it's on the route.
+  claim every timber: Timber {
+    route.timbers.has(timber) or @in_timber(timber) == old @in_timber(timber)
+  }
+
+  @entered += pints
+  outflow = run_along(edit @in_timbers, route.timbers, pints)
+  var left = outflow
+  if route.outlet is :drip(spot) {
+    if buckets.has(spot) { left = fill(edit @in_buckets[spot], bucket_pints, left) }
+    left = fall_through(edit @in_rooms, rooms.under(spot), left)
+  }
+
+  @drained += left
+  outflow
+}
+
+// Pours into something that holds up to `limit`, and returns what overflows.
+fn fill(edit level: Pints, limit: Int, pints: Pints) -> Pints {
+  taken = min(pints, max(0, limit - level))
+  level += taken
+  pints - taken
+}
+
+// Each timber soaks up a pint of what passes, until it's sodden.
+fn run_along(edit levels: [Pints; timber_count], timbers: [Timber], pints: Pints) -> Pints {
+  claim levels.sum() + result == old levels.sum() + pints and result <= pints
+  claim every other: Timber {
+    timbers.has(other) or levels[Int(other)] == old levels[Int(other)]
+  }
+
+  var left = pints
+  for timber in timbers {
+    if left > 0 and levels[Int(timber)] < timber_pints {
+      levels[Int(timber)] += 1
+      left -= 1
+    }
+  }
+
+  left
+}
+
+// Each room soaks up all that it can, and the rest goes through its floor.
+fn fall_through(edit levels: [Pints; room_count], stack: [Room], pints: Pints) -> Pints {
+  claim levels.sum() + result == old levels.sum() + pints
+
+  var left = pints
+  for room in stack { left = fill(edit levels[Int(room)], room_pints, left) }
+  left
+}
+
+pub fn Water.empty_bucket(edit self, spot: Spot) {
+  claim @caught() == old @caught() and @in_bucket(spot) == 0
+
+  @carried_out += @in_buckets[spot]
+  @in_buckets[spot] = 0
+}
+
+// Between storms the rooms are aired until they're dry, and each timber loses up to `pints`.
+pub fn Water.dry(edit self, pints: Pints) {
+  claim @entered == old @entered
+  claim every room: Room { @in_room(room) == 0 }
+
+  @dried += @in_rooms.sum()
+  @in_rooms = [0; room_count]
+  for i in 0..timber_count {
+    invariant @in_timbers.sum() + @dried == old (@in_timbers.sum() + @in_rooms.sum() + @dried)
+
+    lost = min(pints, @in_timbers[i])
+    @in_timbers[i] -= lost
+    @dried += lost
+  }
+}
