@@ -1,0 +1,30 @@
+import ./roof { Slate }
+
+fn broken(slates: [Slate]) -> List<Stream> {
+  streams_of(slates.map(slate => Leak { hole: slate, entry: slate, size: 2 }), [])
+}
+
+// In this rain a broken slate lets in 10 pints an hour, of which its three timbers take 3.
+const downpour: List<u8> = List.filled(8, u8(5))
+
+test "with no porter a bucket overflows, and is still full in the morning" {
+  var water = Water()
+  storm = blow(edit water, broken([:west_2]), downpour, [8], 0)
+  expect (water.entered, storm.streams[0].outflow) == (80, 56)
+  expect storm.hours.map(hour => hour.water.in_bucket(8)) == [7, 14, 16, 16, 16, 16, 16, 16]
+  expect (water.in_bucket(8), water.in_room(:suite)) == (16, 12)
+}
+
+test "one porter keeps up with two buckets by taking them in turn" {
+  var water = Water()
+  storm = blow(edit water, broken([:west_1, :west_2]), downpour, [10, 3, 8], 1)
+  expect storm.hours.flat_map(hour => hour.emptied) == [8, 10, 8, 10, 8, 10, 8, 10]
+  expect (water.caught(), water.in_bucket(8), water.in_bucket(10)) == (112, 0, 0)
+}
+
+test "a third bucket is too many for one porter, but not for two" {
+  porters = each(1, 2)
+  var water = Water()
+  _ = blow(edit water, broken([:west_1, :west_2, :east_1]), downpour, [5, 8, 10], porters)
+  expect (water.caught() == 168) == (porters == 2)
+}
