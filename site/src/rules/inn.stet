@@ -1,0 +1,103 @@
+// The inn as it stands between two storms.
+import ./frame { Part, Spot, Timber }
+import ./guests { Booking, Payment, Reputation }
+import ./roof { Roof, Slate }
+import ./rooms { Room }
+import ./rot { Woodwork }
+import ./water { Water }
+import ./weather { Season, Turn, Weather }
+
+pub const most_porters = 4
+pub const porter_wage = 9
+pub const furnished_premium = 4
+pub const survey_seasons = 4
+
+// The bank takes the inn once it owes more than this.
+pub const overdraft = 100
+
+const house_upkeep = 46
+pub const wing_upkeep = 4
+
+pub data Inn {
+  seed: Int,
+  roof: Roof,
+  woodwork: Woodwork,
+  water: Water = Water(),
+  turn: Turn = 0,
+  cash: Int = 60,
+  reputation: Reputation = 40,
+  parts: List<Part> = [:house],
+  buckets: List<Spot> = [],
+  spare_buckets: Size = 0,
+  porters: Size = 0,
+  shut: List<Room> = [],
+  furnished: List<Room> = [],
+  // The inn comes with the survey that was made for the will.
+  survey_left: Size = survey_seasons,
+}
+
+pub fn inherit(seed: Int) -> Inn {
+  slates = Roof([
+    (:west_1, 76), (:west_2, 44), (:west_3, 36), (:west_4, 52), (:west_5, 78), (:west_6, 40),
+    (:east_1, 80), (:east_2, 30), (:east_3, 48), (:east_4, 62), (:east_5, 38), (:east_6, 54),
+  ])
+  woodwork = Woodwork([
+    (:west_1, 24), (:west_scissor, 38), (:east_heel, 18), (:east_1, 20), (:east_scissor, 14),
+    (:west_heel, 26), (:west_5, 22), (:west_knee, 64), (:east_4, 10), (:prop, 28),
+    (:lower_mast, 34), (:east_strut, 12), (:east_5, 32),
+  ])
+  Inn { seed, roof: slates, woodwork }
+}
+
+pub type Ending = ruined | survived
+
+pub fn Inn.ending(self) -> Ending? {
+  if @cash < -overdraft {
+    :ruined
+  } else if @turn == weather.season_count {
+    :survived
+  } else {
+    none
+  }
+}
+
+pub fn Inn.season(self) -> Season { weather.season_of(@turn) }
+pub fn Inn.weather(self) -> Weather { weather.on_turn(@seed, @turn) }
+
+pub fn Inn.rooms(self) -> List<Room> { Room.all.filter(room => @parts.has(room.part())) }
+pub fn Inn.timbers(self) -> List<Timber> { Timber.all.filter(timber => @parts.has(timber.part)) }
+pub fn Inn.slates(self) -> List<Slate> { Slate.all.filter(slate => @parts.has(slate.rafter.part)) }
+
+pub fn Inn.is_surveyed(self) -> Bool { @survey_left > 0 }
+
+pub fn Inn.upkeep(self) -> Int {
+  house_upkeep + wing_upkeep * @parts.count(part => part != :house)
+}
+
+pub fn Inn.wages(self) -> Int { porter_wage * @porters }
+
+pub fn Inn.rent_of(self, room: Room) -> Payment {
+  if @furnished.has(room) { room.rent + furnished_premium } else { room.rent }
+}
+
+pub fn Inn.is_unsafe(self, room: Room) -> Bool {
+  Timber.all.any(
+    timber => @woodwork.rot_in(timber) == rot.rotten and room.is_under(timber.sag_spot())
+  )
+}
+
+pub fn Inn.travelers(self) -> Size { guests.travelers(@reputation, @season()) }
+
+// Travelers take the best rooms that are open.
+pub fn Inn.bookings(self) -> List<Booking> {
+  claim every booking in result { not @shut.has(booking.room) and not @is_unsafe(booking.room) }
+
+  var bookings = List<Booking>()
+  for room in @rooms() {
+    if bookings.size == @travelers() { break }
+    if @shut.has(room) or @is_unsafe(room) { continue }
+    bookings.push(Booking { room, guest: @turn * 7 + bookings.size, paid: @rent_of(room) })
+  }
+
+  bookings
+}

@@ -1,0 +1,105 @@
+// A season's turn: the wind, then the rain, then the reckoning.
+import ./guests { Booking, Receipt }
+import ./inn { Inn }
+import ./roof { Roof, Slate }
+import ./rooms { Room }
+import ./storm { Storm }
+import ./water { Water }
+import ./weather { Side, Turn, Weather }
+
+const gale_wear = 7
+
+// A season's line in the books.
+pub data Accounts { rent: Int, refunds: Int, wages: Int, upkeep: Int }
+
+pub fn Accounts.profit(self) -> Int { @rent - @refunds - @wages - @upkeep }
+
+pub data Night {
+  weather: Weather,
+  storm: Storm,
+  receipts: List<Receipt>,
+  accounts: Accounts,
+  before: Inn,
+  // The roof that the rain fell on, once the wind had been at it.
+  roof: Roof,
+  after: Inn,
+}
+
+pub fn Night.wet_rooms(self) -> List<Room> {
+  Room.all.filter(room => @after.water.in_room(room) > 0)
+}
+
+pub fn pass(before: Inn, weather: Weather) -> Night {
+  require before.ending() is none
+
+  // Every guest gets a receipt, which has a refund exactly when their own room has water in it.
+  claim result.receipts.map(receipt => receipt.booking) == before.bookings()
+  claim every receipt in result.receipts {
+    (receipt.refund > 0) == (result.after.water.in_room(receipt.booking.room) > 0)
+  }
+
+  // The refunds leave the till, and no storm can cost more than the rent that it brought.
+  claim result.accounts.refunds == result.receipts.sum(receipt => receipt.refund)
+  claim result.after.cash == before.cash + result.accounts.profit()
+  claim result.after.cash >= before.cash - before.wages() - before.upkeep()
+
+  roof = weathered_roof(before, weather.gale)
+  var after = before
+  after.water.dry(before.season().drying)
+  streams = storm.streams_of(roof.leaks(), before.woodwork.all_sagging())
+  blown = storm.blow(edit after.water, streams, weather.hourly, before.buckets, before.porters)
+  receipts = settle(before.bookings(), after.water)
+  accounts = add_up(before, receipts)
+
+  after.cash += accounts.profit()
+  after.reputation = guests.reputation_after(before.reputation, receipts)
+  after.roof = roof
+  age(edit after)
+  Night { weather, storm: blown, receipts, accounts, before, roof, after }
+}
+
+// What a surveyor expects: the coming night, if it rains its hardest throughout.
+pub fn forecast(inn: Inn) -> Night? {
+  if inn.is_surveyed() and inn.ending() is none {
+    pass(inn, inn.weather().at_its_worst())
+  } else {
+    none
+  }
+}
+
+// Slates wear faster when they face a gale, and when the rafter under them is rotting.
+fn weathered_roof(inn: Inn, gale: Side?) -> Roof {
+  var roof = inn.roof
+  for slate in inn.slates() {
+    from_wind = if gale == side_of(slate) { gale_wear } else { 0 }
+    roof.batter(slate, u8(1 + from_wind + inn.woodwork.rot_in(slate.rafter) / 25))
+  }
+
+  roof
+}
+
+fn side_of(slate: Slate) -> Side {
+  if slate.rafter.foot.x < slate.rafter.top.x { :west } else { :east }
+}
+
+fn settle(bookings: [Booking], water: Water) -> List<Receipt> {
+  bookings.map(booking => booking.settle(water.in_room(booking.room)))
+}
+
+fn add_up(inn: Inn, receipts: [Receipt]) -> Accounts {
+  Accounts {
+    rent: receipts.sum(receipt => receipt.booking.paid),
+    refunds: receipts.sum(receipt => receipt.refund),
+    wages: inn.wages(),
+    upkeep: inn.upkeep(),
+  }
+}
+
+// The rest of the season goes by. Fine furniture doesn't survive a soaking.
+fn age(edit inn: Inn) {
+  inn.furnished = inn.furnished.filter(room => inn.water.in_room(room) < guests.soaking_pints)
+  inn.woodwork = inn.woodwork.after_season(inn.water)
+  inn.roof.age_patches()
+  inn.survey_left = max(0, inn.survey_left - 1)
+  inn.turn += 1
+}

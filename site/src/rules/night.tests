@@ -1,0 +1,66 @@
+import ./frame { Spot, Timber }
+import ./roof { Wear }
+import ./rot { Rot, Woodwork }
+
+fn steady(gale: Side? = none) -> Weather { Weather { rain: :steady, gale, hourly: [4, 4, 4] } }
+
+test "the books add up for a night that's worked out by hand" {
+  // Three broken slates each let in 8 pints an hour, and a cracked one lets in 4.
+  night = pass(inn.inherit(1), steady())
+  expect night.after.water.entered == 84
+  expect night.receipts.map(it => (it.booking.room, it.pints, it.refund)) == [
+    (:suite, 0, 0), (:heron, 0, 0), (:swan, 12, 13), (:otter, 12, 10), (:teal, 0, 0),
+    (:coot, 12, 8), (:trout, 0, 0), (:pike, 0, 0),
+  ]
+  expect night.accounts == Accounts { rent: 92, refunds: 31, wages: 0, upkeep: 46 }
+  expect night.after.cash == 75
+}
+
+test "a careless patch at the ridge soaks the Royal Suite, and ruins its furniture" {
+  var patched = Inn { ..inn.inherit(1), furnished: [:suite, :heron] }
+  patched.roof.patch(each(Slate.west_1, Slate.east_1))
+  night = pass(patched, steady())
+  expect night.receipts[0].refund == 28
+  expect night.after.furnished == [:heron]
+}
+
+test "nobody is refunded for the last season's water" {
+  wet = pass(inn.inherit(1), steady()).after
+  expect pass(Inn { ..wet, roof: Roof([]) }, steady()).accounts.refunds == 0
+}
+
+test "a gale cracks worn slates on its own side, before the rain comes" {
+  cracked = pass(inn.inherit(1), steady(gale: :west)).storm.streams.map(it => it.leak.hole)
+  expect cracked == [:west_1, :west_4, :west_5, :east_1, :east_4]
+}
+
+test "a rotten rafter wears out its slates" {
+  rotting = Inn { seed: 1, roof: Roof([]), woodwork: Woodwork([(:west_1, 75)]) }
+  roof = pass(rotting, steady()).roof
+  expect (roof.wear_of(:west_1), roof.wear_of(:west_2), roof.wear_of(:west_wing_1)) == (4, 1, 0)
+}
+
+test "a room only gets wet under a drip, and all the rain that gets in is counted" (
+  seed: Int,
+  worn: List<(Slate, Wear)>,
+  rotting: List<(Timber, Rot)>,
+  buckets: Set<Spot>,
+  has_porter: Bool,
+) {
+  var before = Inn {
+    seed,
+    roof: Roof(worn),
+    woodwork: Woodwork(rotting),
+    porters: if has_porter { 1 } else { 0 },
+  }
+
+  for spot in buckets { before.buckets.push(spot) }
+  night = pass(before, before.weather())
+  streams = night.storm.streams
+  for room in night.wet_rooms() {
+    expect streams.any(it => it.route.outlet is :drip(spot) and spot / 2 == room.bay)
+  }
+
+  rain = night.weather.hourly.sum(it => Int(it))
+  expect night.after.water.entered == rain * streams.sum(it => Int(it.leak.size))
+}
