@@ -3,7 +3,7 @@ import ./frame { Part, Spot, Timber }
 import ./guests { Booking, Payment, Reputation }
 import ./roof { Roof, Slate }
 import ./rooms { Room }
-import ./rot { Woodwork }
+import ./rot { Rot, Woodwork }
 import ./water { Water }
 import ./weather { Season, Turn, Weather }
 
@@ -69,6 +69,11 @@ pub fn Inn.timbers(self) -> List<Timber> { Timber.all.filter(timber => @parts.ha
 pub fn Inn.slates(self) -> List<Slate> { Slate.all.filter(slate => @parts.has(slate.rafter.part)) }
 
 pub fn Inn.is_surveyed(self) -> Bool { @survey_left > 0 }
+
+// Rot is hidden until a surveyor finds it, or the timber sags.
+pub fn Inn.known_rot(self, timber: Timber) -> Rot? {
+  if @is_surveyed() or @woodwork.sags(timber) { @woodwork.rot_in(timber) } else { none }
+}
 
 pub fn Inn.upkeep(self) -> Int {
   house_upkeep + wing_upkeep * @parts.count(part => part != :house)

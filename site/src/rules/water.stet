@@ -103,6 +103,12 @@ pub fn Water.empty_bucket(edit self, spot: Spot) {
   @in_buckets[spot] = 0
 }
 
+// A timber that's been taken down dries on the woodpile.
+pub fn Water.dry_out(edit self, timber: Timber) {
+  @dried += @in_timbers[Int(timber)]
+  @in_timbers[Int(timber)] = 0
+}
+
 // Between storms the rooms are aired until they're dry, and each timber loses up to `pints`.
 pub fn Water.dry(edit self, pints: Pints) {
   claim @entered == old @entered

@@ -1,0 +1,125 @@
+// All that an innkeeper can order between storms, with its price and the reasons to refuse it.
+import ./frame { Part, Spot, Timber }
+import ./inn { Inn, most_porters, survey_seasons }
+import ./roof { Condition, Slate, patch_seasons }
+import ./rooms { Room }
+import ./rot
+
+pub type Work =
+  | place_bucket(Spot)
+  | lift_bucket(Spot)
+  | hire_porter
+  | dismiss_porter
+  | patch(Slate)
+  | reslate(Slate)
+  | inspect
+  | replace(Timber)
+  | shut(Room)
+  | reopen(Room)
+  | furnish(Room)
+  | build(Part)
+
+pub table Refusal | reason: Str {
+  game_over       | "Your time at the inn is over."
+  too_dear        | "There isn't enough in the till."
+  needless        | "That doesn't need doing."
+  not_built       | "That wing hasn't been built."
+  bucket_heavy    | "It has water in it, and only a porter can carry that down."
+  no_beds         | "There are no beds for more porters."
+  rafter_sags     | "New slates won't sit on a sagging rafter. Replace that first."
+  not_surveyed    | "The carpenter won't cut on a guess. Have the roof inspected first."
+}
+
+pub fn price_to_reslate(condition: Condition) -> Int { 30 + 10 * Int(condition.hole) }
+
+pub fn Work.price(self, inn: Inn) -> Int {
+  match self {
+    :place_bucket(_) => if inn.spare_buckets > 0 { 0 } else { 3 }
+    :lift_bucket(_) | :hire_porter | :dismiss_porter | :shut(_) | :reopen(_) => 0
+    :patch(_) => 6
+    :reslate(slate) => price_to_reslate(inn.roof.condition(slate))
+    :inspect => 20
+    :replace(timber) => rot.price_to_replace(inn.woodwork.rot_in(timber))
+    :furnish(_) => 35
+    :build(_) => 180
+  }
+}
+
+pub fn Work.refusal(self, inn: Inn) -> Refusal? {
+  if inn.ending() is not none { return :game_over }
+  if not inn.parts.has(@part()) { return :not_built }
+  if @is_needless(inn) { return :needless }
+  match self {
+    :lift_bucket(spot) if inn.water.in_bucket(spot) > 0 => :bucket_heavy
+    :hire_porter if inn.porters >= most_porters => :no_beds
+    :reslate(slate) if inn.woodwork.sags(slate.rafter) => :rafter_sags
+    :replace(timber) if inn.known_rot(timber) is none => :not_surveyed
+    else => if @price(inn) > max(0, inn.cash) { :too_dear } else { none }
+  }
+}
+
+// The part of the inn that has to be standing first.
+fn Work.part(self) -> Part {
+  match self {
+    :place_bucket(spot) | :lift_bucket(spot) => frame.part_at(spot)
+    :patch(slate) | :reslate(slate) => slate.rafter.part
+    :replace(timber) => timber.part
+    :shut(room) | :reopen(room) | :furnish(room) => room.part()
+    :hire_porter | :dismiss_porter | :inspect | :build(_) => :house
+  }
+}
+
+fn Work.is_needless(self, inn: Inn) -> Bool {
+  match self {
+    :place_bucket(spot) => inn.buckets.has(spot)
+    :lift_bucket(spot) => not inn.buckets.has(spot)
+    :hire_porter => false
+    :dismiss_porter => inn.porters == 0
+    :patch(slate) =>
+      inn.roof.condition(slate) == :tight or inn.roof.patch_left(slate) == patch_seasons
+    :reslate(slate) => inn.roof.condition(slate) == :tight
+    :inspect => inn.is_surveyed()
+    :replace(timber) => inn.known_rot(timber) == 0
+    :shut(room) => inn.shut.has(room)
+    :reopen(room) => not inn.shut.has(room)
+    :furnish(room) => inn.furnished.has(room)
+    :build(part) => inn.parts.has(part)
+  }
+}
+
+pub fn Work.carry_out(self, edit inn: Inn) {
+  claim if fails { identical(inn, old inn) } else { inn.cash == old inn.cash - @price(old inn) }
+
+  // The inn lives on its own receipts: no work brings money in, and none is done on credit.
+  claim min(0, old inn.cash) <= inn.cash <= old inn.cash
+
+  // No work takes water off the account, or empties a bucket.
+  claim inn.water.entered == old inn.water.entered
+  claim every spot: Spot { inn.water.in_bucket(spot) == old inn.water.in_bucket(spot) }
+
+  if @refusal(inn) is some(refusal) { fail refusal }
+  inn.cash -= @price(inn)
+  match self {
+    :place_bucket(spot) => {
+      inn.buckets.push(spot)
+      inn.spare_buckets = max(0, inn.spare_buckets - 1)
+    }
+    :lift_bucket(spot) => {
+      inn.buckets.retain(other => other != spot)
+      inn.spare_buckets += 1
+    }
+    :hire_porter => inn.porters += 1
+    :dismiss_porter => inn.porters -= 1
+    :patch(slate) => inn.roof.patch(slate)
+    :reslate(slate) => inn.roof.reslate(slate)
+    :inspect => inn.survey_left = survey_seasons
+    :replace(timber) => {
+      inn.woodwork.replace(timber)
+      inn.water.dry_out(timber)
+    }
+    :shut(room) => inn.shut.push(room)
+    :reopen(room) => inn.shut.retain(other => other != room)
+    :furnish(room) => inn.furnished.push(room)
+    :build(part) => inn.parts.push(part)
+  }
+}

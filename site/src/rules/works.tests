@@ -1,0 +1,52 @@
+import ./night
+
+fn with_cash(cash: Int) -> Inn { Inn { ..inn.inherit(1), cash } }
+
+test "a repair can take the last pound, but no more" {
+  expect Work.reslate(:west_1).refusal(with_cash(49)) == :too_dear
+  var mended = with_cash(50)
+  Work.reslate(:west_1).carry_out(edit mended)
+  expect (mended.cash, mended.roof.condition(:west_1)) == (0, :tight)
+}
+
+test "an inn that's in debt can still do what's free" {
+  expect Work.shut(:suite).refusal(with_cash(-5)) is none
+  expect Work.place_bucket(3).refusal(with_cash(-5)) == :too_dear
+}
+
+test "nothing is paid for twice" (work: Work) {
+  var rich = Inn { ..with_cash(1000), survey_left: each(0, 1) }
+  work.carry_out(edit rich) catch _ { return }
+  if work != :hire_porter { expect work.refusal(rich) is :needless | :not_surveyed }
+}
+
+test "an empty bucket is moved for nothing, and a full one can't be moved" {
+  var leaky = with_cash(3)
+  for work in [Work.place_bucket(4), :lift_bucket(4), :place_bucket(5)] {
+    work.carry_out(edit leaky)
+  }
+
+  expect (leaky.cash, leaky.spare_buckets) == (0, 0) and leaky.buckets == [5]
+  expect Work.lift_bucket(5).refusal(night.pass(leaky, leaky.weather()).after) == :bucket_heavy
+}
+
+test "without a survey only a sagging timber can be replaced, and refusals give no rot away" {
+  blind = Inn { ..with_cash(100), survey_left: 0 }
+  for timber in blind.timbers() {
+    expect Work.replace(timber).refusal(blind)
+      == (if timber == :west_knee { none } else { :not_surveyed })
+  }
+}
+
+test "slates can't be laid on a sagging rafter" {
+  sagging = Inn { ..with_cash(100), woodwork: rot.Woodwork([(:west_1, 60)]) }
+  expect Work.reslate(:west_1).refusal(sagging) == :rafter_sags
+}
+
+test "a wing adds two bedrooms, and nothing can be done there until it's built" {
+  var rich = with_cash(1000)
+  expect Work.furnish(:willow).refusal(rich) == :not_built
+  Work.build(:west_wing).carry_out(edit rich)
+  expect rich.rooms().size == 14 and Work.furnish(:willow).refusal(rich) is none
+  expect Work.place_bucket(15).refusal(rich) == :not_built
+}
