@@ -15,7 +15,8 @@ pub const survey_seasons = 4
 // The bank takes the inn once it owes more than this.
 pub const overdraft = 100
 
-const house_upkeep = 46
+const house_upkeep = 40
+const yearly_rise = 3
 pub const wing_upkeep = 4
 
 pub data Inn {
@@ -24,7 +25,7 @@ pub data Inn {
   woodwork: Woodwork,
   water: Water = Water(),
   turn: Turn = 0,
-  cash: Int = 60,
+  cash: Int = 80,
   reputation: Reputation = 40,
   parts: List<Part> = [:house],
   buckets: List<Spot> = [],
@@ -38,8 +39,8 @@ pub data Inn {
 
 pub fn inherit(seed: Int) -> Inn {
   slates = Roof([
-    (:west_1, 76), (:west_2, 44), (:west_3, 36), (:west_4, 52), (:west_5, 78), (:west_6, 40),
-    (:east_1, 80), (:east_2, 30), (:east_3, 48), (:east_4, 62), (:east_5, 38), (:east_6, 54),
+    (:west_1, 76), (:west_2, 33), (:west_3, 25), (:west_4, 44), (:west_5, 76), (:west_6, 28),
+    (:east_1, 78), (:east_2, 26), (:east_3, 38), (:east_4, 60), (:east_5, 30), (:east_6, 56),
   ])
   woodwork = Woodwork([
     (:west_1, 24), (:west_scissor, 38), (:east_heel, 18), (:east_1, 20), (:east_scissor, 14),
@@ -76,7 +77,7 @@ pub fn Inn.known_rot(self, timber: Timber) -> Rot? {
 }
 
 pub fn Inn.upkeep(self) -> Int {
-  house_upkeep + wing_upkeep * @parts.count(part => part != :house)
+  house_upkeep + yearly_rise * (@turn / 4) + wing_upkeep * @parts.count(part => part != :house)
 }
 
 pub fn Inn.wages(self) -> Int { porter_wage * @porters }

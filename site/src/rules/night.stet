@@ -7,8 +7,6 @@ import ./storm { Storm }
 import ./water { Water }
 import ./weather { Side, Turn, Weather }
 
-const gale_wear = 7
-
 // A season's line in the books.
 pub data Accounts { rent: Int, refunds: Int, wages: Int, upkeep: Int }
 
@@ -67,11 +65,12 @@ pub fn forecast(inn: Inn) -> Night? {
   }
 }
 
-// Slates wear faster when they face a gale, and when the rafter under them is rotting.
+// Slates wear faster when they face a gale, and when the rafter under them is rotting. The gales
+// get worse over the years.
 fn weathered_roof(inn: Inn, gale: Side?) -> Roof {
   var roof = inn.roof
   for slate in inn.slates() {
-    from_wind = if gale == side_of(slate) { gale_wear } else { 0 }
+    from_wind = if gale == side_of(slate) { 4 + inn.turn / 4 } else { 0 }
     roof.batter(slate, u8(1 + from_wind + inn.woodwork.rot_in(slate.rafter) / 25))
   }
 

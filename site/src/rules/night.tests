@@ -12,8 +12,8 @@ test "the books add up for a night that's worked out by hand" {
     (:suite, 0, 0), (:heron, 0, 0), (:swan, 12, 13), (:otter, 12, 10), (:teal, 0, 0),
     (:coot, 12, 8), (:trout, 0, 0), (:pike, 0, 0),
   ]
-  expect night.accounts == Accounts { rent: 92, refunds: 31, wages: 0, upkeep: 46 }
-  expect night.after.cash == 75
+  expect night.accounts == Accounts { rent: 92, refunds: 31, wages: 0, upkeep: 40 }
+  expect night.after.cash == 101
 }
 
 test "a careless patch at the ridge soaks the Royal Suite, and ruins its furniture" {
@@ -30,8 +30,9 @@ test "nobody is refunded for the last season's water" {
 }
 
 test "a gale cracks worn slates on its own side, before the rain comes" {
-  cracked = pass(inn.inherit(1), steady(gale: :west)).storm.streams.map(it => it.leak.hole)
-  expect cracked == [:west_1, :west_4, :west_5, :east_1, :east_4]
+  cracked = pass(inn.inherit(1), steady(gale: :east)).storm.streams.map(it => it.leak.hole)
+  expect cracked == [:west_1, :west_5, :east_1, :east_4, :east_6]
+  expect pass(inn.inherit(1), steady(gale: :west)).storm.streams.size == 4
 }
 
 test "a rotten rafter wears out its slates" {
@@ -63,4 +64,18 @@ test "a room only gets wet under a drip, and all the rain that gets in is counte
 
   rain = night.weather.hourly.sum(it => Int(it))
   expect night.after.water.entered == rain * streams.sum(it => Int(it.leak.size))
+}
+
+test "a room that the survey expects to be dry stays dry, even when the porters are stretched" {
+  for seed in 0..300 {
+    now = Inn {
+      ..inn.inherit(seed),
+      turn: seed % 40,
+      buckets: [3, 5, 10, 11],
+      porters: 1 + seed % 3,
+    }
+
+    feared = (forecast(now) else panic("the inn comes with a survey")).wet_rooms()
+    expect pass(now, now.weather()).wet_rooms().all(room => feared.has(room))
+  }
 }

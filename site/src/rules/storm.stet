@@ -22,13 +22,14 @@ pub fn blow(
   buckets: [Spot],
   porters: Size,
 ) -> Storm {
+  rounds = plan_rounds(water, streams, buckets, porters, hourly.size)
   var hours = List<Hour>()
-  for rain in hourly {
+  for hour, rain in hourly {
     for edit stream in streams {
       stream.outflow += water.let_in(Int(rain) * stream.leak.size, stream.route, buckets)
     }
 
-    emptied = fullest(water, buckets, porters)
+    emptied = rounds[hour]
     hours.push(Hour { water, emptied })
     for spot in emptied { water.empty_bucket(spot) }
   }
@@ -41,10 +42,28 @@ pub fn blow(
   Storm { streams, hours }
 }
 
-// Each porter can empty one bucket in an hour, and they go to the fullest.
-fn fullest(water: Water, buckets: [Spot], porters: Size) -> List<Spot> {
-  var chosen = buckets.filter(spot => water.in_bucket(spot) > 0)
-  chosen.sort_by(spot => (-water.in_bucket(spot), spot))
-  chosen.truncate(porters)
-  chosen
+// Each porter can empty one bucket in an hour. They go by how large its leaks are and how long it
+// has waited, and not by how hard it rains. Otherwise lighter rain could change their rounds, and
+// wet a room that the survey's worst case had left dry.
+fn plan_rounds(
+  water: Water,
+  streams: [Stream],
+  buckets: [Spot],
+  porters: Size,
+  hours: Size,
+) -> List<List<Spot>> {
+  var urgency = List.filled_by(frame.spot_count, spot => Int(water.in_bucket(spot)))
+  var rounds = List<List<Spot>>()
+  for _ in 0..hours {
+    for stream in streams {
+      if stream.route.outlet is :drip(spot) { urgency[spot] += stream.leak.size }
+    }
+
+    var round = buckets.filter(spot => urgency[spot] > 0).sorted_by(spot => (-urgency[spot], spot))
+    round.truncate(porters)
+    for spot in round { urgency[spot] = 0 }
+    rounds.push(round)
+  }
+
+  rounds
 }

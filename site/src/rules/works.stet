@@ -26,6 +26,7 @@ pub table Refusal | reason: Str {
   not_built       | "That wing hasn't been built."
   bucket_heavy    | "It has water in it, and only a porter can carry that down."
   no_beds         | "There are no beds for more porters."
+  nothing_to_tar  | "There are no slates left to tar."
   rafter_sags     | "New slates won't sit on a sagging rafter. Replace that first."
   not_surveyed    | "The carpenter won't cut on a guess. Have the roof inspected first."
 }
@@ -52,6 +53,7 @@ pub fn Work.refusal(self, inn: Inn) -> Refusal? {
   match self {
     :lift_bucket(spot) if inn.water.in_bucket(spot) > 0 => :bucket_heavy
     :hire_porter if inn.porters >= most_porters => :no_beds
+    :patch(slate) if inn.roof.condition(slate) == :gone => :nothing_to_tar
     :reslate(slate) if inn.woodwork.sags(slate.rafter) => :rafter_sags
     :replace(timber) if inn.known_rot(timber) is none => :not_surveyed
     else => if @price(inn) > max(0, inn.cash) { :too_dear } else { none }
@@ -76,7 +78,7 @@ fn Work.is_needless(self, inn: Inn) -> Bool {
     :hire_porter => false
     :dismiss_porter => inn.porters == 0
     :patch(slate) =>
-      inn.roof.condition(slate) == :tight or inn.roof.patch_left(slate) == patch_seasons
+      inn.roof.condition(slate).hole == 0 or inn.roof.patch_left(slate) == patch_seasons
     :reslate(slate) => inn.roof.condition(slate) == :tight
     :inspect => inn.is_surveyed()
     :replace(timber) => inn.known_rot(timber) == 0

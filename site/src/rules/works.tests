@@ -38,6 +38,13 @@ test "without a survey only a sagging timber can be replaced, and refusals give 
   }
 }
 
+test "only a crack or a break can be patched, so tar can't keep a roof going forever" {
+  mixed = Inn { ..with_cash(100), roof: roof.Roof([(:west_1, 59), (:west_2, 60), (:west_3, 95)]) }
+  expect Work.patch(:west_1).refusal(mixed) == :needless
+  expect Work.patch(:west_2).refusal(mixed) is none
+  expect Work.patch(:west_3).refusal(mixed) == :nothing_to_tar
+}
+
 test "slates can't be laid on a sagging rafter" {
   sagging = Inn { ..with_cash(100), woodwork: rot.Woodwork([(:west_1, 60)]) }
   expect Work.reslate(:west_1).refusal(sagging) == :rafter_sags

@@ -1,0 +1,49 @@
+// A whole game. It's kept as a diary of moves, from which all the rest is worked out again.
+import json { Json }
+import ./inn { Inn }
+import ./night { Accounts, Night }
+import ./works { Work }
+
+pub type Move = order(Work) | open_doors
+
+pub data Diary { seed: Int, moves: List<Move> = [] }
+pub Diary is Json
+
+// A night can't be taken back, and nor can what an inspection has shown.
+pub fn Diary.can_undo(self) -> Bool { @moves.last() is some(:order(work)) and work != :inspect }
+
+pub fn Diary.undo(edit self) {
+  if @can_undo() { _ = @moves.pop() }
+}
+
+// A season's accounts, what was spent on works before its storm, and the cash after it.
+pub data Entry { accounts: Accounts, works: Int, cash: Int }
+
+pub data Game { inn: Inn, books: List<Entry> = [], last_night: Night? = none, spent: Int = 0 }
+
+// Returns false, and does nothing, if the rules refuse the move.
+pub fn Game.play(edit self, move: Move) -> Bool {
+  match move {
+    :order(work) => {
+      price = work.price(@inn)
+      work.carry_out(edit @inn) catch _ { return false }
+      @spent += price
+    }
+    :open_doors => {
+      if @inn.ending() is not none { return false }
+      passed = night.pass(@inn, @inn.weather())
+      @inn = passed.after
+      @books.push(Entry { accounts: passed.accounts, works: @spent, cash: @inn.cash })
+      @spent = 0
+      @last_night = passed
+    }
+  }
+
+  true
+}
+
+pub fn Diary.replay(self) -> Game {
+  var game = Game { inn: inn.inherit(@seed) }
+  for move in @moves { _ = game.play(move) }
+  game
+}

@@ -1,0 +1,25 @@
+import ./players
+import ./valuation
+
+test "buckets put off ruin, repairs prevent it, and new rooms pay for themselves" {
+  seed = each(1, 2, 1871)
+  [idler, bucketeer, mender, builder] = players.Habit.all.map(
+    it => players.play(it, seed).replay().inn
+  ) else panic("there are four habits")
+  expect idler.ending() == :ruined and bucketeer.ending() == :ruined
+  expect idler.turn < bucketeer.turn
+  expect mender.ending() == :survived and builder.ending() == :survived
+  expect valuation.of(mender).total() < valuation.of(builder).total()
+}
+
+test "the books explain every pound, whatever is played" (diary: Diary) {
+  game = diary.replay()
+  expect game.inn.cash == 80 + game.books.sum(it => it.accounts.profit() - it.works) - game.spent
+}
+
+test "undo stops at a night or an inspection" {
+  barrier = each(Move.open_doors, Move.order(:inspect))
+  var diary = Diary { seed: 1, moves: [barrier, :order(:hire_porter)] }
+  for _ in 0..2 { diary.undo() }
+  expect diary.moves == [barrier]
+}
