@@ -1,0 +1,16 @@
+.halo, .edge, .wood, .rot { fill: none; stroke-linecap: round }
+.halo { stroke: var(--highlight, transparent); stroke-width: 23 }
+.edge { stroke: #24170e; stroke-width: 15 }
+.wood { stroke: #c8985c; stroke-width: 12; transition: stroke 0.8s }
+.damp .wood { stroke: #87643f }
+.sagging .wood { stroke: #6b5a3e }
+.rot { stroke: #56672b; stroke-width: 11; opacity: 0.85 }
+.fungus { fill: #f0a04b; stroke: #7c3f16 }
+.peg { fill: #24170e }
+
+.outline { fill: var(--highlight, transparent); opacity: 0.85 }
+.tiles { fill: #66726f; stroke: #1f282e; stroke-width: 1.5; stroke-linejoin: round }
+.is-tight .tiles { fill: #3f5a8c }
+:is(.is-cracked, .is-broken, .is-gone) .tiles { fill: #b5705a }
+.patch { fill: #141416; stroke: #000 }
+.nails { stroke: #cfd3d6; stroke-width: 2.5; stroke-linecap: round; stroke-dasharray: 0 11.5 }
