@@ -1,6 +1,10 @@
 import ./picture/cutaway { Cutaway }
 import ./rules/inn
+import ./rules/night
+import ./rules/scene
 
 view Page() {
-  <main><Cutaway inn={inn.inherit(1871)}/></main>
+  inherited = inn.inherit(1871)
+
+  <main><Cutaway scene={scene.by_day(inherited, night.forecast(inherited))}/></main>
 }

@@ -11,7 +11,7 @@ pub fn streams_of(leaks: [Leak], sagging: [Timber]) -> List<Stream> {
 }
 
 // The water at the end of an hour, and the buckets that the porters then emptied.
-pub data Hour { water: Water, emptied: List<Spot> }
+pub data Hour { water: Water, streams: List<Stream>, emptied: List<Spot> }
 
 pub data Storm { streams: List<Stream>, hours: List<Hour> }
 
@@ -30,7 +30,7 @@ pub fn blow(
     }
 
     emptied = rounds[hour]
-    hours.push(Hour { water, emptied })
+    hours.push(Hour { water, streams, emptied })
     for spot in emptied { water.empty_bucket(spot) }
   }
 

@@ -1,0 +1,97 @@
+// What the cutaway shows at each moment of a season. The views only draw it.
+import ./frame { Spot }
+import ./guests { Booking }
+import ./inn { Inn }
+import ./night { Night }
+import ./roof { Slate }
+import ./rooms { Room }
+import ./storm { Stream }
+
+pub type Occupancy = taken(guest: Size) | vacant | shut | unsafe
+
+pub data RoomScene {
+  key room: Room,
+  rent: Int,
+  is_furnished: Bool,
+  occupancy: Occupancy,
+  is_at_risk: Bool = false,
+  pints: Int = 0,
+  refund: Int = 0,
+}
+
+pub type Time = day | night | dawn
+
+pub data Scene {
+  time: Time,
+  inn: Inn,
+  rooms: List<RoomScene>,
+  porters: List<Spot>,
+  streams: List<Stream> = [],
+  // Slates that are whole now, but that the surveyor expects to crack tonight.
+  failing: List<Slate> = [],
+}
+
+// By day the water is only drawn if there's a survey to say where it will go.
+pub fn by_day(inn: Inn, forecast: Night?) -> Scene {
+  var scene = Scene { time: :day, inn, rooms: rooms_of(inn), porters: porters_at(inn, []) }
+  feared = forecast else return scene
+  scene.streams = feared.storm.streams
+  scene.failing = inn.slates()
+    .filter(slate => inn.roof.condition(slate).hole == 0 and feared.roof.condition(slate).hole > 0)
+  for edit shown in scene.rooms { shown.is_at_risk = feared.wet_rooms().has(shown.room) }
+  scene
+}
+
+pub fn at_hour(night: Night, hour: Int) -> Scene {
+  now = night.storm.hours[hour]
+  inn = Inn { ..night.before, roof: night.roof, water: now.water }
+  rooms = rooms_of(inn).map(shown => RoomScene { ..shown, pints: now.water.in_room(shown.room) })
+  Scene { time: :night, inn, rooms, porters: porters_at(inn, now.emptied), streams: now.streams }
+}
+
+pub fn at_dawn(night: Night) -> Scene {
+  var scene = Scene { ..at_hour(night, night.storm.hours.size - 1), time: :dawn }
+  scene.inn.water = night.after.water
+  for edit shown in scene.rooms {
+    shown.refund = night.receipts.first_where(it => it.booking.room == shown.room)?.refund else 0
+  }
+
+  scene
+}
+
+fn rooms_of(inn: Inn) -> List<RoomScene> {
+  bookings = inn.bookings()
+  inn.rooms().map(room => RoomScene {
+    room,
+    rent: inn.rent_of(room),
+    is_furnished: inn.furnished.has(room),
+    occupancy: occupancy(inn, room, bookings),
+  })
+}
+
+fn occupancy(inn: Inn, room: Room, bookings: [Booking]) -> Occupancy {
+  if bookings.first_where(it => it.room == room) is some(booking) { return :taken(booking.guest) }
+  if inn.is_unsafe(room) { :unsafe } else if inn.shut.has(room) { :shut } else { :vacant }
+}
+
+// Porters with no bucket to empty wait on these spots, where drips seldom fall.
+const resting_spots: List<Spot> = [7, 4, 13, 2]
+
+fn porters_at(inn: Inn, emptying: List<Spot>) -> List<Spot> {
+  var spots = emptying + resting_spots.filter(spot => not emptying.has(spot))
+  spots.truncate(inn.porters)
+  spots.sorted()
+}
+
+// The spots that have a bucket, or that some timber would drip on if water reached it.
+pub fn Scene.bucket_spots(self) -> List<Spot> {
+  var spots = @inn.buckets
+  for timber in @inn.timbers() {
+    if timber.outlet(@inn.woodwork.sags(timber)) is some(:drip(spot)) and not spots.has(spot) {
+      spots.push(spot)
+    }
+  }
+
+  spots.sort()
+  spots
+}
