@@ -3,7 +3,9 @@ import ../rules/scene { Scene }
 import ./bedroom { Bedroom }
 import ./house
 import ./landscape { Landscape }
+import ./loft { BucketSpot, Porter }
 import ./roofing { Beam, Slates }
+import ./trickle { Runoff, Trickle }
 
 pub view Cutaway(scene: Scene) {
   inn = scene.inn
@@ -16,21 +18,55 @@ pub view Cutaway(scene: Scene) {
   >
     <Landscape season={inn.season()} weather={inn.weather()} is_raining={scene.time != :dawn}/>
     <house.Walls parts={inn.parts}/>
-    for shown in scene.rooms { <Bedroom shown={shown} is_night={scene.time == :night}/> }
+    <RoofLayer scene={scene}/>
+    <WaterLayer scene={scene}/>
+    <LoftLayer scene={scene}/>
+    <RoomLayer scene={scene}/>
     <house.Floors parts={inn.parts}/>
-    for slate in inn.slates() {
-      <Slates
-        slate={slate}
-        condition={inn.roof.condition(slate)}
-        is_patched={inn.roof.is_patched(slate)}
-      />
-    }
-    for timber in inn.timbers() {
-      <Beam
-        timber={timber}
-        known_rot={inn.known_rot(timber)}
-        is_damp={inn.water.in_timber(timber) > 0}
-      />
-    }
   </svg>
+}
+
+view RoofLayer(scene: Scene) {
+  inn = scene.inn
+
+  for slate in inn.slates() {
+    <Slates
+      slate={slate}
+      condition={inn.roof.condition(slate)}
+      is_patched={inn.roof.is_patched(slate)}
+      is_failing={scene.failing.has(slate)}
+    />
+  }
+  for timber in inn.timbers() {
+    <Beam
+      timber={timber}
+      known_rot={inn.known_rot(timber)}
+      is_damp={inn.water.in_timber(timber) > 0}
+    />
+  }
+}
+
+view WaterLayer(scene: Scene) {
+  roof = scene.inn.roof
+  is_running = scene.time != :dawn
+
+  for hole in scene.inn.slates().filter(slate => roof.is_patched(slate)) {
+    <Runoff hole={hole} entry={roof.entry_for(hole)} is_running={is_running}/>
+  }
+  for stream in scene.streams key stream.leak.hole {
+    <Trickle stream={stream} is_running={is_running}/>
+  }
+}
+
+view LoftLayer(scene: Scene) {
+  for spot in scene.bucket_spots() {
+    <BucketSpot spot={spot} pints={scene.inn.bucket_at(spot)} is_inviting={scene.time == :day}/>
+  }
+  for i, spot in scene.porters key i { <Porter spot={spot} is_working={scene.time == :night}/> }
+}
+
+view RoomLayer(scene: Scene) {
+  for shown in scene.rooms {
+    <Bedroom shown={shown} is_night={scene.time == :night}/>
+  }
 }

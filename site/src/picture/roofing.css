@@ -14,3 +14,4 @@
 :is(.is-cracked, .is-broken, .is-gone) .tiles { fill: #b5705a }
 .patch { fill: #141416; stroke: #000 }
 .nails { stroke: #cfd3d6; stroke-width: 2.5; stroke-linecap: round; stroke-dasharray: 0 11.5 }
+.chalk { stroke: #fff; stroke-width: 3; stroke-linecap: round }

@@ -49,10 +49,11 @@ table tiles(condition: Condition) -> Str {
   :gone           => "M0-22l10-2l-3 8l4 7H0ZM63-25l7-1v17H60Z"
 }
 
-pub view Slates(slate: Slate, condition: Condition, is_patched: Bool) {
+pub view Slates(slate: Slate, condition: Condition, is_patched: Bool, is_failing: Bool) {
   <g class="slates is-{condition.name}" transform={onto_rafter(slate)}>
     <rect class="outline" y="-46" width="70" height="39"/>
     <path class="tiles" d={tiles(condition)}/>
+    if is_failing { <path class="chalk" d="M25-34l20 22M45-40l-20 34"/> }
     if is_patched {
       <path class="patch" d="M12-28h46v16H12Z"/>
       <path class="nails" d="M18-20h36"/>

@@ -69,6 +69,11 @@ pub fn Inn.rooms(self) -> List<Room> { Room.all.filter(room => @parts.has(room.p
 pub fn Inn.timbers(self) -> List<Timber> { Timber.all.filter(timber => @parts.has(timber.part)) }
 pub fn Inn.slates(self) -> List<Slate> { Slate.all.filter(slate => @parts.has(slate.rafter.part)) }
 
+// The pints in the bucket on this spot, or none if there isn't one.
+pub fn Inn.bucket_at(self, spot: Spot) -> Int? {
+  if @buckets.has(spot) { @water.in_bucket(spot) } else { none }
+}
+
 pub fn Inn.is_surveyed(self) -> Bool { @survey_left > 0 }
 
 // Rot is hidden until a surveyor finds it, or the timber sags.

@@ -1,0 +1,61 @@
+// One leak's water, from the slates to the loft floor or the gutter.
+import ../rules/frame { Timber }
+import ../rules/roof { Slate }
+import ../rules/storm { Stream }
+import ./layout
+
+// How far above its rafter the water runs while it's still outside.
+const slate_height = 28
+
+fn middle(timber: Timber) -> (Int, Int) {
+  ((Int(timber.top.x) + timber.foot.x) / 2, (Int(timber.top.y) + timber.foot.y) / 2)
+}
+
+fn height_at(timber: Timber, x: Int) -> Int {
+  (top, foot) = (timber.top, timber.foot)
+  top.y + (Int(foot.y) - top.y) * (x - top.x) / (Int(foot.x) - top.x)
+}
+
+fn course(stream: Stream) -> Text {
+  timbers = stream.route.timbers
+  last = stream.route.last()
+  (x, y) = middle(timbers[0])
+  var path = "M{x} {y - slate_height}V{y}"
+  for timber in timbers[1..] { path.add("L{timber.top.x} {timber.top.y}") }
+  end = match stream.route.outlet {
+    :drip(spot) => frame.middle_of(spot)
+    :gutter => Int(last.foot.x)
+  }
+
+  "{path}L{end} {height_at(last, end)}"
+}
+
+pub view Trickle(stream: Stream, is_running: Bool) {
+  <g class="trickle" class.running={is_running} stroke-width={2 + stream.leak.size}>
+    <path class="course" d={course(stream)}/>
+    <path class="glint" d={course(stream)}/>
+    if stream.outflow > 0 and stream.route.outlet is :drip(spot) {
+      x = frame.middle_of(spot)
+      <path class="drip" d="M{x} {height_at(stream.route.last(), x)}V{layout.loft_floor(spot)}"/>
+    }
+  </g>
+}
+
+// The water that a patch turns away, on its way down the outside of the roof.
+pub view Runoff(hole: Slate, entry: Slate?, is_running: Bool) {
+  (x, y) = middle(hole.rafter)
+  (end_x, end_y) = if entry is some(slate) { middle(slate.rafter) } else { eaves_below(hole) }
+  path = "M{x} {y - slate_height}L{end_x} {end_y - slate_height}V{end_y}"
+
+  <g class="trickle" class.running={is_running} stroke-width="4">
+    <path class="runoff" d={path}/>
+    <path class="glint" d={path}/>
+  </g>
+}
+
+fn eaves_below(slate: Slate) -> (Int, Int) {
+  if slate.below() is some(lower) { return eaves_below(lower) }
+  foot = slate.rafter.foot
+  overhang = if foot.x < slate.rafter.top.x { -14 } else { 14 }
+  (foot.x + overhang, Int(foot.y) + 9)
+}
