@@ -1,10 +1,64 @@
+// The page: the cutaway, and beside it the desk where the innkeeper gives orders.
+import ./panels/gauge { Gauge }
+import ./panels/morning { Morning, NightWatch }
+import ./panels/tonight { Tonight }
+import ./panels/words { pounds }
 import ./picture/cutaway { Cutaway }
-import ./rules/inn
-import ./rules/night
-import ./rules/scene
+import ./rules/weather { season_count }
+import ./session
 
 view Page() {
-  inherited = inn.inherit(1871)
+  <div class="game">
+    <Masthead/>
+    <main>
+      <div class="stage">
+        <Cutaway scene={session.scene}/>
+        <Gauge water={session.scene.inn.water}/>
+      </div>
+      <Desk/>
+    </main>
+  </div>
+}
 
-  <main><Cutaway scene={scene.by_day(inherited, night.forecast(inherited))}/></main>
+view Masthead() {
+  turn = min(session.scene.inn.turn, season_count - 1)
+
+  // The till isn't counted until the morning, so that it doesn't give the night away.
+  counted = if session.phase is :storm(_) { session.scene.inn } else { session.game.inn }
+
+  <header>
+    <h1>"The Inn of Buckets"</h1>
+    <dl class="figures">
+      <div><dt>"Season {turn + 1} of {season_count}"</dt><dd>{weather.date_of(turn)}</dd></div>
+      <div>
+        <dt>"In the till"</dt><dd class.danger={counted.cash < 0}>{pounds(counted.cash)}</dd>
+      </div>
+      <div><dt>"Reputation"</dt><dd>"{counted.reputation}" <small>" of 100"</small></dd></div>
+    </dl>
+  </header>
+}
+
+view Desk() {
+  inn = session.game.inn
+
+  <aside class="desk" aria-label="The desk">
+    <div class="papers" key={session.scene.time}>
+      match session.phase {
+        :planning => <Tonight inn={inn} forecast={session.forecast}/>
+        :storm(hour) => <NightWatch hour={hour} scene={session.scene}/>
+        :morning => if session.game.last_night is some(night) { <Morning night={night}/> }
+      }
+    </div>
+    <footer>
+      <button class="primary" on.click={session.move_on()}>{next_step()}</button>
+    </footer>
+  </aside>
+}
+
+fn next_step() -> Text {
+  match session.phase {
+    :planning => "Open for the night"
+    :storm(_) => "Skip to morning"
+    :morning => "On to {session.game.inn.season().name}"
+  }
 }

@@ -1,0 +1,19 @@
+// Helpers for the page tests.
+import json
+import test_tabs { BrowserTab, css, open_tab }
+import ./rules/game { Diary }
+
+pub fn resume(diary: Diary) -> BrowserTab {
+  tab = open_tab("/")
+  tab.store(:local, "diary", json.encode(diary))
+  tab.reload()
+  tab
+}
+
+pub fn figures(tab: BrowserTab) -> List<Text> { tab.texts(css(".figures dd")) }
+pub fn till(tab: BrowserTab) -> Text { figures(tab)[1] }
+
+pub fn skip_night(tab: BrowserTab) {
+  tab.click("Open for the night")
+  tab.click("Skip to morning")
+}
