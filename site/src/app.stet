@@ -1,6 +1,10 @@
 // The page: the cutaway, and beside it the desk where the innkeeper gives orders.
+import icons { Icon }
+import widgets/tooltips
+import ./panels/closer_look { CloserLook }
 import ./panels/gauge { Gauge }
 import ./panels/morning { Morning, NightWatch }
+import ./panels/staff { Staff }
 import ./panels/tonight { Tonight }
 import ./panels/words { pounds }
 import ./picture/cutaway { Cutaway }
@@ -17,6 +21,7 @@ view Page() {
       </div>
       <Desk/>
     </main>
+    <tooltips.Tooltips/>
   </div>
 }
 
@@ -44,12 +49,19 @@ view Desk() {
   <aside class="desk" aria-label="The desk">
     <div class="papers" key={session.scene.time}>
       match session.phase {
-        :planning => <Tonight inn={inn} forecast={session.forecast}/>
+        :planning => {
+          if session.picked is some(thing) { <CloserLook key={thing} thing={thing} inn={inn}/> }
+          <Tonight inn={inn} forecast={session.forecast}/>
+          <Staff inn={inn}/>
+        }
         :storm(hour) => <NightWatch hour={hour} scene={session.scene}/>
         :morning => if session.game.last_night is some(night) { <Morning night={night}/> }
       }
     </div>
     <footer>
+      <button disabled={not session.can_undo} on.click={session.undo()}>
+        <Icon name={icons.undo_2}/>"Undo"
+      </button>
       <button class="primary" on.click={session.move_on()}>{next_step()}</button>
     </footer>
   </aside>

@@ -1,20 +1,29 @@
 // The page's state: the saved diary, and how much of its latest night has been watched.
 import storage
+import ./rules/frame { Part, Spot, Timber }
 import ./rules/game { Diary, Game, Move }
 import ./rules/night
+import ./rules/roof { Slate }
+import ./rules/rooms { Room }
 import ./rules/scene { Scene, at_dawn, at_hour, by_day }
 import ./rules/weather
+import ./rules/works { Work }
 
 const hour_on_screen = 700ms
 
 pub type Phase = planning | storm(hour: Int) | morning
 
+// Something in the cutaway that can be picked, to see it on the desk.
+pub type Thing = slates(Slate) | timber(Timber) | room(Room) | spot(Spot) | plot(Part)
+
 pub var phase = Phase.planning
+pub var picked: Thing? = none
 
 // Everyone's first game has the same weather.
 live diary = storage.slot("diary", Diary { seed: 1871 }, on.outside_change: start_day())
 
 pub live game: Game = @diary.value.replay()
+pub live can_undo = @phase == :planning and @diary.value.can_undo()
 pub live forecast = night.forecast(@game.inn)
 
 pub live scene: Scene = match (@phase, @game.last_night) {
@@ -25,11 +34,30 @@ pub live scene: Scene = match (@phase, @game.last_night) {
 
 fn write_down(move: Move) { @diary.change(it => it.moves.push(move)) }
 
+pub fn order(work: Work) {
+  if @phase == :planning and work.refusal(@game.inn) is none { write_down(:order(work)) }
+}
+
+pub fn undo() { @diary.change(it => it.undo()) }
+
+// Setting out buckets is so common that picking a bare spot does it at once.
+pub fn pick(thing: Thing) {
+  if @phase != :planning { return }
+  if thing is :spot(spot) and Work.place_bucket(spot).refusal(@game.inn) is none {
+    return order(:place_bucket(spot))
+  }
+
+  @picked = thing
+}
+
+pub fn put_down() { @picked = none }
+
 // The night is saved before it's shown, so reloading can't take back a bad one.
 action open_doors() {
   skip if running
 
   if @phase != :planning or @game.inn.ending() is not none { return }
+  put_down()
   write_down(:open_doors)
   for hour in 0..weather.hours_a_night {
     @phase = :storm(hour)
@@ -41,6 +69,7 @@ action open_doors() {
 
 fn start_day() {
   open_doors.stop()
+  put_down()
   @phase = :planning
 }
 

@@ -1,5 +1,8 @@
 // The whole picture, layer by layer.
+import ../rules/frame { Part }
+import ../rules/rooms
 import ../rules/scene { Scene }
+import ../session { Thing }
 import ./bedroom { Bedroom }
 import ./house
 import ./landscape { Landscape }
@@ -30,19 +33,23 @@ view RoofLayer(scene: Scene) {
   inn = scene.inn
 
   for slate in inn.slates() {
-    <Slates
-      slate={slate}
-      condition={inn.roof.condition(slate)}
-      is_patched={inn.roof.is_patched(slate)}
-      is_failing={scene.failing.has(slate)}
-    />
+    <Pickable thing={:slates(slate)} label={slate.label}>
+      <Slates
+        slate={slate}
+        condition={inn.roof.condition(slate)}
+        is_patched={inn.roof.is_patched(slate)}
+        is_failing={scene.failing.has(slate)}
+      />
+    </Pickable>
   }
   for timber in inn.timbers() {
-    <Beam
-      timber={timber}
-      known_rot={inn.known_rot(timber)}
-      is_damp={inn.water.in_timber(timber) > 0}
-    />
+    <Pickable thing={:timber(timber)} label={timber.label}>
+      <Beam
+        timber={timber}
+        known_rot={inn.known_rot(timber)}
+        is_damp={inn.water.in_timber(timber) > 0}
+      />
+    </Pickable>
   }
 }
 
@@ -60,13 +67,39 @@ view WaterLayer(scene: Scene) {
 
 view LoftLayer(scene: Scene) {
   for spot in scene.bucket_spots() {
-    <BucketSpot spot={spot} pints={scene.inn.bucket_at(spot)} is_inviting={scene.time == :day}/>
+    <Pickable thing={:spot(spot)} label="Bucket {rooms.place_of(spot)}">
+      <BucketSpot spot={spot} pints={scene.inn.bucket_at(spot)} is_inviting={scene.time == :day}/>
+    </Pickable>
   }
   for i, spot in scene.porters key i { <Porter spot={spot} is_working={scene.time == :night}/> }
 }
 
 view RoomLayer(scene: Scene) {
   for shown in scene.rooms {
-    <Bedroom shown={shown} is_night={scene.time == :night}/>
+    <Pickable thing={:room(shown.room)} label={shown.room.label}>
+      <Bedroom shown={shown} is_night={scene.time == :night}/>
+    </Pickable>
   }
+  for part in Part.all.filter(part => not scene.inn.parts.has(part) and scene.time == :day) {
+    <Pickable thing={:plot(part)} label={part.label}><house.Plot part={part}/></Pickable>
+  }
+}
+
+view Pickable(thing: Thing, label: Str, children: view()) {
+  live is_active = session.phase == :planning
+
+  <g
+    class="pickable"
+    role="button"
+    tabindex={if @is_active { 0 } else { -1 }}
+    aria-label={label}
+    aria-disabled={not @is_active}
+    aria-pressed={session.picked == thing}
+    data-tip={label}
+    on.click={session.pick(thing)}
+    on.keydown.enter.prevent={session.pick(thing)}
+    on.keydown.space.prevent={session.pick(thing)}
+  >
+    children()
+  </g>
 }

@@ -21,3 +21,6 @@
 
 @keyframes flicker { to { transform: scale(0.94, 0.84) skewX(4deg) } }
 @keyframes rise { from { opacity: 0.5 } to { transform: translate(24px, -80px) } }
+
+.plot { fill: #ffffff1f; stroke: var(--highlight, #fffc); stroke-width: 2; stroke-dasharray: 7 6 }
+.plan { fill: white; font-size: 15px; font-weight: 600; text-anchor: middle }

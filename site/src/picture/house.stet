@@ -38,6 +38,20 @@ pub view Floors(parts: List<Part>) {
   </g>
 }
 
+// The outline of a wing that hasn't been built.
+pub view Plot(part: Part) {
+  is_west = part == :west_wing
+
+  <path
+    class="plot"
+    d="M22 708V480L116 434V708Z"
+    transform={if is_west { none } else { some(mirrored) }}
+  />
+  <text class="plan" x={if is_west { 69 } else { 1051 }} y="650">
+    "+ 2 rooms"
+  </text>
+}
+
 view Flank(has_wing: Bool) {
   if has_wing {
     <path d="M0 504V440L140 372V504Z" fill="url(#boards)"/>

@@ -3,7 +3,11 @@
 
 pub data Point { x: u16, y: u16 }
 
-pub type Part = house | west_wing | east_wing
+pub table Part | label: Str {
+  house        | "The house"
+  west_wing    | "West wing"
+  east_wing    | "East wing"
+}
 
 // The loft floor is divided into spots, two over each bedroom, and a bucket can stand on each.
 pub const spot_count = 16

@@ -31,6 +31,11 @@ pub fn Room.part(self) -> Part { frame.part_at(@bay * 2) }
 
 pub fn Room.is_under(self, spot: Spot) -> Bool { @bay == spot / 2 }
 
+// Such as "over the west side of Swan".
+pub fn place_of(spot: Spot) -> Text {
+  "over the {if spot % 2 == 0 { "west" } else { "east" }} side of {under(spot)[0].label}"
+}
+
 // From the highest down.
 pub fn under(spot: Spot) -> List<Room> {
   Room.all.filter(room => room.is_under(spot)).sorted_by(room => Int(room.storey))

@@ -1,0 +1,1 @@
+.closer-look { outline: none; background: color-mix(in srgb, #ffc53d 14%, transparent) }

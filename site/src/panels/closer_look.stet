@@ -1,0 +1,141 @@
+// The thing that was picked in the cutaway, and what can be done about it.
+import icons { Icon }
+import ../rules/frame { Part, Spot, Timber }
+import ../rules/inn { Inn, furnished_premium, wing_upkeep }
+import ../rules/roof { Condition, Slate, patch_seasons }
+import ../rules/rooms { Room }
+import ../rules/rot { Rot }
+import ../rules/water { bucket_pints }
+import ../session { Thing }
+import ./order_button { OrderButton }
+import ./words { listed, pounds }
+
+// This takes the focus when it appears, which also scrolls it into view.
+pub view CloserLook(thing: Thing, inn: Inn) {
+  <section class="closer-look" tabindex="-1" autofocus>
+    <div class="row">
+      <h2>{title_of(thing)}</h2>
+      <button class="ghost icon small end" aria-label="Put away" on.click={session.put_down()}>
+        <Icon name={icons.x}/>
+      </button>
+    </div>
+    match thing {
+      :slates(slate) => <AtSlates slate={slate} inn={inn}/>
+      :timber(timber) => <AtTimber timber={timber} inn={inn}/>
+      :room(room) => <AtRoom room={room} inn={inn}/>
+      :spot(spot) => <AtSpot spot={spot} inn={inn}/>
+      :plot(part) => <AtPlot part={part}/>
+    }
+  </section>
+}
+
+fn title_of(thing: Thing) -> Text {
+  match thing {
+    :slates(slate) => slate.label
+    :timber(timber) => timber.label
+    :room(room) => room.label
+    :spot(_) => "In the loft"
+    :plot(part) => part.label
+  }
+}
+
+table slate_report(condition: Condition) -> Str {
+  :tight   => "Tight. They shed the rain, and any that a patch sends down."
+  :worn    => "Worn. They keep out the rain, but not water from a patch above."
+  :cracked => "Cracked, with a gap that lets in a trickle."
+  :broken  => "Broken, with a hole twice the size of a crack."
+  :gone    => "Gone, leaving a hole three times the size of a crack."
+}
+
+view AtSlates(slate: Slate, inn: Inn) {
+  <p>
+    {slate_report(inn.roof.condition(slate))}
+    if inn.roof.is_patched(slate) {
+      " The patch will hold for {inn.roof.patch_left(slate).with_noun("night", "nights")}."
+    }
+  </p>
+  <OrderButton work={:reslate(slate)} label="Lay new slates"/>
+  <OrderButton
+    work={:patch(slate)}
+    label="Patch with tar"
+    hint="For {patch_seasons} nights the water runs on down the roof, and gets in under any old slates."
+  />
+}
+
+fn rot_report(amount: Rot) -> Text {
+  if amount == rot.rotten { return "Rotted through. Nobody may sleep under it." }
+  if amount >= rot.sagging {
+    return "{amount}% rotten. It sags, drops its water and rots its neighbors."
+  }
+
+  if amount >= rot.rooted {
+    return "{amount}% rotten, and worsening even when dry. It will sag at {rot.sagging}%."
+  }
+
+  if amount > 0 { "{amount}% rotten. At {rot.rooted}% the rot takes root." } else { "Sound oak." }
+}
+
+view AtTimber(timber: Timber, inn: Inn) {
+  <p>
+    if inn.known_rot(timber) is some(amount) {
+      {rot_report(amount)}
+    } else {
+      "It looks well enough from here."
+    }
+    if inn.water.in_timber(timber) > 0 { " It's damp from the last storm." }
+  </p>
+  <OrderButton
+    work={:replace(timber)}
+    label="Replace the timber"
+    hint="The further it rots, the more this costs."
+  />
+}
+
+view AtRoom(room: Room, inn: Inn) {
+  <p>
+    "It lets for {pounds(inn.rent_of(room))}. "
+    if inn.is_unsafe(room) {
+      "It can't be let until the timber that has rotted through above it is replaced."
+    } else {
+      "A damp guest gets half back, and a soaked one gets it all."
+    }
+  </p>
+  if inn.shut.has(room) {
+    <OrderButton work={:reopen(room)} label="Reopen the room"/>
+  } else {
+    <OrderButton
+      work={:shut(room)}
+      label="Shut the room"
+      hint="Guests take the best rooms that are open."
+    />
+  }
+  <OrderButton
+    work={:furnish(room)}
+    label="Refurnish it"
+    hint="Adds {pounds(furnished_premium)} to the rent, until a soaking ruins it."
+  />
+}
+
+view AtSpot(spot: Spot, inn: Inn) {
+  if inn.bucket_at(spot) is some(pints) {
+    <p>"The bucket {rooms.place_of(spot)} holds {pints} of its {bucket_pints} pints."</p>
+    <OrderButton
+      work={:lift_bucket(spot)}
+      label="Pick it up"
+      hint="It costs nothing to set down again."
+    />
+  } else {
+    <p>"The boards are bare {rooms.place_of(spot)}."</p>
+    <OrderButton work={:place_bucket(spot)} label="Set down a bucket"/>
+  }
+}
+
+view AtPlot(part: Part) {
+  added = Room.all.filter(room => room.part() == part)
+
+  <p>
+    "Its bedrooms, {listed(added)}, let for {pounds(added.sum(room => Int(room.rent)))} together. "
+    "It adds {pounds(wing_upkeep)} to the upkeep, and has a roof of its own to look after."
+  </p>
+  <OrderButton work={:build(part)} label="Build the wing"/>
+}

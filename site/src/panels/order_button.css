@@ -1,0 +1,3 @@
+.order { display: grid; gap: 0.2rem }
+button { justify-content: space-between; width: 100% }
+small { line-height: 1.3 }
