@@ -5,12 +5,15 @@
 :root {
   --background: light-dark(#efe6d3, #191715);
   --card: light-dark(#fdf9ef, #24211e);
+  --secondary: light-dark(#e9ddc3, #3a352f);
   --water: #4fbdfb;
   --font-heading: "Iowan Old Style", "Palatino Linotype", Palatino, Georgia, "Liberation Serif", serif;
 }
 
-h2 { font-size: 1.25rem }
-h3 { font-size: 1.05rem }
+h2, h3 { font-family: var(--font-heading) }
+h2 { font-size: 1.4rem }
+h3 { font-size: 1.15rem }
+small { color: var(--muted-foreground) }
 
 @media (prefers-reduced-motion: reduce) {
   * { animation: none !important; transition: none !important }

@@ -25,6 +25,7 @@ main { display: grid; grid-template-columns: minmax(0, 1fr); gap: 1rem }
 
 .papers { flex: 1 }
 .papers :global(section) { display: grid; gap: 0.55rem; padding: 0.85rem 1rem }
+.papers :global(:is(h2, h3, p)) { margin: 0 }
 .papers :global(section + section) { border-top: 1px solid var(--border) }
 
 footer {

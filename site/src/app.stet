@@ -3,7 +3,8 @@ import icons { Icon }
 import widgets/tooltips
 import ./panels/closer_look { CloserLook }
 import ./panels/gauge { Gauge }
-import ./panels/morning { Morning, NightWatch }
+import ./panels/morning { Morning }
+import ./panels/night_watch { NightWatch }
 import ./panels/staff { Staff }
 import ./panels/tonight { Tonight }
 import ./panels/words { pounds }
@@ -54,7 +55,9 @@ view Desk() {
           <Tonight inn={inn} forecast={session.forecast}/>
           <Staff inn={inn}/>
         }
-        :storm(hour) => <NightWatch hour={hour} scene={session.scene}/>
+        :storm(hour) => if session.game.last_night is some(night) {
+          <NightWatch night={night} hour={hour}/>
+        }
         :morning => if session.game.last_night is some(night) { <Morning night={night}/> }
       }
     </div>

@@ -11,7 +11,7 @@ test "a night plays out by the hour, and the morning shows what it cost" {
   ]
   tab.click("Open for the night")
   wait(1.5s)
-  expect tab.is_visible("Midnight") and till(tab) == "£80"
+  expect tab.texts(css(".watch b")).last() == "Midnight" and till(tab) == "£80"
   wait(5s)
   expect tab.is_visible("3 wet guests")
   expect tab.texts(css(".sums dd")) == ["£92", "−£31", "£0", "−£40", "£21"]

@@ -1,6 +1,5 @@
-blockquote { margin: 0; color: inherit; font: italic 1.1rem/1.3 var(--font-heading) }
+blockquote { margin: 0; padding: 0; color: inherit; font: italic 1.1rem/1.3 var(--font-heading) }
 cite { display: block; color: var(--muted-foreground); font: 0.8rem/1.8 var(--font-sans) }
-progress { width: 100% }
 .receipts { margin: 0; padding: 0; list-style: none }
 li { display: flex; gap: 0.3em; margin: 0; padding: 0.1rem 0 }
 li > :first-child { flex: 1 }

@@ -1,26 +1,10 @@
-// The night as it goes by, and the reckoning in the morning.
+// The reckoning in the morning.
+import ../rules/guests { Receipt }
 import ../rules/night { Night }
-import ../rules/scene { Scene }
+import ./news
 import ./sums { Sums }
 import ./visitors
-import ./words { listed, pounds }
-
-const clock: List<Text> = [
-  "Ten o'clock", "Eleven o'clock", "Midnight", "One o'clock", "Two o'clock", "Three o'clock",
-  "Four o'clock", "Five o'clock",
-]
-
-pub view NightWatch(hour: Int, scene: Scene) {
-  wet = scene.rooms.filter(shown => shown.pints > 0).map(shown => shown.room)
-
-  <section>
-    <h2>{clock[hour]}</h2>
-    <progress aria-label="The night" value={hour + 1} max={clock.size}></progress>
-    <p>
-      if wet.is_empty() { "Every bed is dry so far." } else { "Water has got into {listed(wet)}." }
-    </p>
-  </section>
-}
+import ./words { pounds }
 
 pub view Morning(night: Night) {
   receipts = night.receipts.sorted_by(receipt => -receipt.refund)
@@ -46,7 +30,20 @@ pub view Morning(night: Night) {
     />
     <p class="muted">{reputation_news(night.before.reputation, night.after.reputation)}</p>
   </section>
-  <section hidden={receipts.is_empty()}>
+
+  damage = news.of_the_roof(night)
+
+  if not damage.is_empty() {
+    <section>
+      <h3>"Up in the roof"</h3>
+      <p class="damage">{damage.join(" ")}</p>
+    </section>
+  }
+  if not receipts.is_empty() { <Receipts receipts={receipts}/> }
+}
+
+view Receipts(receipts: List<Receipt>) {
+  <section>
     <h3>"Receipts"</h3>
     <ul class="receipts">
       for receipt in receipts key receipt.booking.room {

@@ -6,6 +6,7 @@
   --window: #b5cbd6;
   display: block;
   width: 100%;
+  border-radius: var(--radius);
   user-select: none;
 }
 
@@ -16,4 +17,4 @@
 .pickable { outline: none; cursor: pointer; -webkit-tap-highlight-color: transparent }
 .pickable:hover, .pickable:focus-visible { --highlight: #fff6dc }
 .pickable[aria-pressed="true"] { --highlight: #ffc53d }
-.pickable[aria-disabled="true"] { --highlight: transparent; cursor: default }
+.pickable[aria-disabled="true"] { --highlight: transparent; cursor: default; opacity: 1 }

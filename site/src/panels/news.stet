@@ -1,0 +1,40 @@
+// What a night brought, in words.
+import ../rules/night { Night }
+import ../rules/rot
+import ./words { listed }
+
+pub fn of_the_hour(night: Night, hour: Int) -> Text {
+  now = night.storm.hours[hour].water
+  earlier = night.storm.hours[..hour].map(it => it.water)
+  pints = now.entered - (earlier.last() else night.before.water).entered
+  if pints == 0 { return "Not a drop gets in." }
+
+  reached = night.before.rooms()
+    .filter(room => now.in_room(room) > 0 and earlier.all(it => it.in_room(room) == 0))
+  inflow = "{pints.with_noun("pint gets", "pints get")} in."
+  if reached.is_empty() { inflow } else { "{inflow} The water reaches {listed(reached)}!" }
+}
+
+// Only what anyone can see, so that this doesn't do the surveyor's job.
+pub fn of_the_roof(night: Night) -> List<Text> {
+  (before, after) = (night.before, night.after)
+  var news = List<Text>()
+  for slate in before.slates() {
+    condition = after.roof.condition(slate)
+    if condition.hole > before.roof.condition(slate).hole {
+      news.push("{slate.label} have {condition.name}.")
+    }
+
+    if before.roof.is_patched(slate) and not after.roof.is_patched(slate) {
+      news.push("The patch has peeled off {slate.label}.")
+    }
+  }
+
+  for timber in before.timbers() {
+    (was, now) = (before.woodwork.rot_in(timber), after.woodwork.rot_in(timber))
+    if was < rot.sagging <= now { news.push("{timber.label} has begun to sag.") }
+    if was < rot.rotten <= now { news.push("{timber.label} has rotted through.") }
+  }
+
+  news
+}
