@@ -12,6 +12,7 @@ h1 { margin: 0; font-size: 1.8rem; font-style: italic }
 dt { color: var(--muted-foreground); font-size: 0.75rem }
 dd { margin: 0; font: 700 1.25rem/1.2 var(--font-heading) }
 dd small { font-weight: 400 }
+nav { --gap: 0.2rem; margin-left: auto }
 
 main { display: grid; grid-template-columns: minmax(0, 1fr); gap: 1rem }
 

@@ -1,5 +1,6 @@
 // The page: the cutaway, and beside it the desk where the innkeeper gives orders.
 import icons { Icon }
+import widgets/dialog
 import widgets/tooltips
 import ./panels/closer_look { CloserLook }
 import ./panels/gauge { Gauge }
@@ -7,6 +8,7 @@ import ./panels/morning { Morning }
 import ./panels/night_watch { NightWatch }
 import ./panels/staff { Staff }
 import ./panels/tonight { Tonight }
+import ./panels/verdict { Verdict }
 import ./panels/words { pounds }
 import ./picture/cutaway { Cutaway }
 import ./rules/weather { season_count }
@@ -22,6 +24,7 @@ view Page() {
       </div>
       <Desk/>
     </main>
+    <dialog.ConfirmDialog/>
     <tooltips.Tooltips/>
   </div>
 }
@@ -41,7 +44,25 @@ view Masthead() {
       </div>
       <div><dt>"Reputation"</dt><dd>"{counted.reputation}" <small>" of 100"</small></dd></div>
     </dl>
+    <nav class="row" aria-label="The game">
+      <button class="ghost" on.click={ask_to_start_again()}>
+        <Icon name={icons.rotate_ccw}/>"New game"
+      </button>
+    </nav>
   </header>
+}
+
+action ask_to_start_again() {
+  skip if running
+
+  is_sure = await dialog.confirm(
+    "Give up this inn?",
+    detail: "You'll inherit it afresh, with different weather.",
+    accept: "Start again",
+    decline: "Keep playing",
+    is_destructive: true,
+  )
+  if is_sure { session.start_again() }
 }
 
 view Desk() {
@@ -50,7 +71,9 @@ view Desk() {
   <aside class="desk" aria-label="The desk">
     <div class="papers" key={session.scene.time}>
       match session.phase {
-        :planning => {
+        :planning => if inn.ending() is some(ending) {
+          <Verdict game={session.game} ending={ending}/>
+        } else {
           if session.picked is some(thing) { <CloserLook key={thing} thing={thing} inn={inn}/> }
           <Tonight inn={inn} forecast={session.forecast}/>
           <Staff inn={inn}/>
@@ -72,8 +95,10 @@ view Desk() {
 
 fn next_step() -> Text {
   match session.phase {
+    :planning if session.is_over => "Inherit it again"
     :planning => "Open for the night"
     :storm(_) => "Skip to morning"
+    :morning if session.is_over => "Close the books"
     :morning => "On to {session.game.inn.season().name}"
   }
 }

@@ -23,6 +23,8 @@ pub var picked: Thing? = none
 live diary = storage.slot("diary", Diary { seed: 1871 }, on.outside_change: start_day())
 
 pub live game: Game = @diary.value.replay()
+pub live is_over = @game.inn.ending() is not none
+pub live takes_orders = @phase == :planning and not @is_over
 pub live can_undo = @phase == :planning and @diary.value.can_undo()
 pub live forecast = night.forecast(@game.inn)
 
@@ -35,14 +37,14 @@ pub live scene: Scene = match (@phase, @game.last_night) {
 fn write_down(move: Move) { @diary.change(it => it.moves.push(move)) }
 
 pub fn order(work: Work) {
-  if @phase == :planning and work.refusal(@game.inn) is none { write_down(:order(work)) }
+  if @takes_orders and work.refusal(@game.inn) is none { write_down(:order(work)) }
 }
 
 pub fn undo() { @diary.change(it => it.undo()) }
 
 // Setting out buckets is so common that picking a bare spot does it at once.
 pub fn pick(thing: Thing) {
-  if @phase != :planning { return }
+  if not @takes_orders { return }
   if thing is :spot(spot) and Work.place_bucket(spot).refusal(@game.inn) is none {
     return order(:place_bucket(spot))
   }
@@ -56,7 +58,6 @@ pub fn put_down() { @picked = none }
 action open_doors() {
   skip if running
 
-  if @phase != :planning or @game.inn.ending() is not none { return }
   put_down()
   write_down(:open_doors)
   for hour in 0..weather.hours_a_night {
@@ -73,9 +74,14 @@ fn start_day() {
   @phase = :planning
 }
 
+pub fn start_again() {
+  start_day()
+  @diary.set(Diary { seed: Random.below(1_000_000) })
+}
+
 pub fn move_on() {
   match @phase {
-    :planning => open_doors()
+    :planning => if @is_over { start_again() } else { open_doors() }
     :storm(_) => {
       open_doors.stop()
       @phase = :morning

@@ -1,5 +1,5 @@
 // What to expect of the coming night.
-import ../rules/inn { Inn }
+import ../rules/inn { Inn, overdraft }
 import ../rules/night { Night }
 import ./words { listed, pounds }
 
@@ -16,6 +16,11 @@ pub view Tonight(inn: Inn, forecast: Night?) {
       if turned_away > 0 { " You have no room for {turned_away} more." }
     </p>
     <Outlook forecast={forecast}/>
+    if inn.cash < 0 {
+      <p class="alert danger">
+        "You're in debt. The bank takes the inn if you owe more than {pounds(overdraft)}."
+      </p>
+    }
   </section>
 }
 

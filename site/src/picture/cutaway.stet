@@ -86,7 +86,7 @@ view RoomLayer(scene: Scene) {
 }
 
 view Pickable(thing: Thing, label: Str, children: view()) {
-  live is_active = session.phase == :planning
+  live is_active = session.takes_orders
 
   <g
     class="pickable"

@@ -60,7 +60,7 @@ pub fn at_dawn(night: Night) -> Scene {
 }
 
 fn rooms_of(inn: Inn) -> List<RoomScene> {
-  bookings = inn.bookings()
+  bookings = if inn.ending() == :ruined { List<Booking>() } else { inn.bookings() }
   inn.rooms().map(room => RoomScene {
     room,
     rent: inn.rent_of(room),

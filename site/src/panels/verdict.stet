@@ -1,0 +1,42 @@
+// How the game ended.
+import ../rules/game { Game }
+import ../rules/inn { Ending, overdraft }
+import ../rules/valuation
+import ./sums { Sums }
+import ./words { pounds }
+
+pub view Verdict(game: Game, ending: Ending) {
+  <section class="verdict">
+    match ending {
+      :ruined => {
+        <h2>"The bank takes the keys"</h2>
+        <p>
+          "After {game.inn.turn} seasons you owe {pounds(-game.inn.cash)}, and the bank would only lend {pounds(overdraft)}. "
+          "It means to keep ducks upstairs."
+        </p>
+        <p>"Buckets save the rent, but only slates and timber stop the rot."</p>
+      }
+      :survived => {
+        worth = valuation.of(game.inn)
+        <small>"Ten years on, the county guide calls it"</small>
+        <h2>{valuation.title_for(worth.total())}</h2>
+        <Sums
+          lines={[
+            ("In the till", worth.cash),
+            ("{game.inn.rooms().size} bedrooms", worth.rooms),
+            ("Its good name", worth.good_name),
+            ("Holes and rot", -worth.repairs),
+            ("The inn is worth", worth.total()),
+          ]}
+        />
+      }
+    }
+  </section>
+  <section>
+    <p class="totals">
+      "You took {pounds(game.books.sum(it => it.accounts.rent))} in rent, "
+      "gave {pounds(game.books.sum(it => it.accounts.refunds))} of it back, "
+      "and spent {pounds(game.books.sum(it => it.works))} on the inn."
+    </p>
+  </section>
+}

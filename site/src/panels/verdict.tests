@@ -1,0 +1,42 @@
+import test_tabs { css, open_tab }
+import ../rules/players
+import ../visit { figures, resume, skip_night, till }
+
+with test_tabs
+
+test "an innkeeper who does nothing is warned, then ruined, and can begin again" {
+  tab = resume(players.play(:idler, 1871, seasons: 12))
+  expect tab.is_visible("You're in debt. The bank takes the inn if you owe more than £100.")
+  skip_night(tab)
+  tab.click("Close the books")
+  expect tab.is_visible("The bank takes the keys")
+  tab.click("Inherit it again")
+  expect figures(tab) == ["Spring 1871", "£80", "40 of 100"]
+}
+
+test "the fortieth night ends in a valuation" {
+  diary = players.play(:builder, 1871, seasons: 39)
+  tab = resume(diary)
+  skip_night(tab)
+  tab.click("Close the books")
+  expect figures(tab)[0] == "Winter 1880"
+
+  var ended = diary.replay()
+  expect ended.play(:open_doors)
+  (cash, repairs) = (ended.inn.cash, valuation.of(ended.inn).repairs)
+
+  // Sixteen refurnished bedrooms let for £225, and the inn's reputation is 100.
+  expect tab.texts(css(".sums dd"))
+    == [cash, 1575, 300, -repairs, cash + 1875 - repairs].map(pounds)
+}
+
+test "starting again asks first" {
+  tab = open_tab("/")
+  skip_night(tab)
+  tab.click("New game")
+  tab.click("Keep playing")
+  expect till(tab) == "£101"
+  tab.click("New game")
+  tab.click("Start again")
+  expect till(tab) == "£80" and tab.is_visible("Open for the night")
+}
