@@ -14,6 +14,7 @@ h2, h3 { font-family: var(--font-heading) }
 h2 { font-size: 1.4rem }
 h3 { font-size: 1.15rem }
 small { color: var(--muted-foreground) }
+dialog.roomy { width: min(50rem, 100vw - 1.5rem); max-width: none }
 
 @media (prefers-reduced-motion: reduce) {
   * { animation: none !important; transition: none !important }

@@ -2,6 +2,7 @@
 import icons { Icon }
 import widgets/dialog
 import widgets/tooltips
+import ./panels/books { Books }
 import ./panels/closer_look { CloserLook }
 import ./panels/gauge { Gauge }
 import ./panels/morning { Morning }
@@ -14,6 +15,8 @@ import ./picture/cutaway { Cutaway }
 import ./rules/weather { season_count }
 import ./session
 
+var shows_books = false
+
 view Page() {
   <div class="game">
     <Masthead/>
@@ -24,6 +27,9 @@ view Page() {
       </div>
       <Desk/>
     </main>
+    if @shows_books {
+      <Books books={session.books} on.close={@shows_books = false}/>
+    }
     <dialog.ConfirmDialog/>
     <tooltips.Tooltips/>
   </div>
@@ -45,6 +51,9 @@ view Masthead() {
       <div><dt>"Reputation"</dt><dd>"{counted.reputation}" <small>" of 100"</small></dd></div>
     </dl>
     <nav class="row" aria-label="The game">
+      <button class="ghost" on.click={@shows_books = true}>
+        <Icon name={icons.book_open}/>"The books"
+      </button>
       <button class="ghost" on.click={ask_to_start_again()}>
         <Icon name={icons.rotate_ccw}/>"New game"
       </button>

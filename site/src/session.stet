@@ -1,7 +1,7 @@
 // The page's state: the saved diary, and how much of its latest night has been watched.
 import storage
 import ./rules/frame { Part, Spot, Timber }
-import ./rules/game { Diary, Game, Move }
+import ./rules/game { Diary, Entry, Game, Move }
 import ./rules/night
 import ./rules/roof { Slate }
 import ./rules/rooms { Room }
@@ -32,6 +32,13 @@ pub live scene: Scene = match (@phase, @game.last_night) {
   (:storm(hour), some(last)) => at_hour(last, hour)
   (:morning, some(last)) => at_dawn(last)
   else => by_day(@game.inn, @forecast)
+}
+
+// A night is left out of the books until the morning, so that they don't give it away.
+pub live books: List<Entry> = if @phase is :storm(_) {
+  @game.books[..@scene.inn.turn]
+} else {
+  @game.books
 }
 
 fn write_down(move: Move) { @diary.change(it => it.moves.push(move)) }
