@@ -1,113 +1,59 @@
 // The page: the cutaway, and beside it the desk where the innkeeper gives orders.
-import icons { Icon }
 import widgets/dialog
+import widgets/shortcuts { Command }
 import widgets/tooltips
 import ./panels/books { Books }
-import ./panels/closer_look { CloserLook }
+import ./panels/desk { Desk }
 import ./panels/gauge { Gauge }
-import ./panels/morning { Morning }
-import ./panels/night_watch { NightWatch }
-import ./panels/staff { Staff }
-import ./panels/tonight { Tonight }
-import ./panels/verdict { Verdict }
-import ./panels/words { pounds }
+import ./panels/guide { Guide }
+import ./panels/masthead { Masthead }
 import ./picture/cutaway { Cutaway }
-import ./rules/weather { season_count }
 import ./session
 
-var shows_books = false
+type Reading = books | guide
+type Shortcut = move_on | undo | open(Reading)
+
+const commands: List<Command<Shortcut>> = [
+  Command { id: :move_on, label: "On to the night, or the morning", keys: "n" },
+  Command { id: :undo, label: "Undo an order", keys: "u" },
+  Command { id: :open(:books), label: "Read the books", keys: "b" },
+  Command { id: :open(:guide), label: "Read these rules", keys: "?" },
+]
+
+var reading: Reading? = none
+var listener = shortcuts.Listener()
+
+fn run(shortcut: Shortcut) {
+  match shortcut {
+    :move_on => session.move_on()
+    :undo => session.undo()
+    :open(chosen) => @reading = chosen
+  }
+}
+
+fn hear(event: KeyEvent) {
+  // A key that's held down would run through the years in seconds.
+  if not event.repeat and @listener.press(event, commands) is some(shortcut) { run(shortcut) }
+}
 
 view Page() {
-  <div class="game">
-    <Masthead/>
+  <div class="game" on.keydown={hear(event)}>
+    <Masthead on.books={@reading = :books} on.guide={@reading = :guide}/>
     <main>
-      <div class="stage">
+      <div>
         <Cutaway scene={session.scene}/>
         <Gauge water={session.scene.inn.water}/>
       </div>
       <Desk/>
     </main>
-    if @shows_books {
-      <Books books={session.books} on.close={@shows_books = false}/>
+    match @reading {
+      some(:books) => <Books books={session.books} on.close={@reading = none}/>
+      some(:guide) => <Guide on.close={@reading = none}>
+        <shortcuts.Sheet commands={commands}/>
+      </Guide>
+      none => {}
     }
     <dialog.ConfirmDialog/>
     <tooltips.Tooltips/>
   </div>
-}
-
-view Masthead() {
-  turn = min(session.scene.inn.turn, season_count - 1)
-
-  // The till isn't counted until the morning, so that it doesn't give the night away.
-  counted = if session.phase is :storm(_) { session.scene.inn } else { session.game.inn }
-
-  <header>
-    <h1>"The Inn of Buckets"</h1>
-    <dl class="figures">
-      <div><dt>"Season {turn + 1} of {season_count}"</dt><dd>{weather.date_of(turn)}</dd></div>
-      <div>
-        <dt>"In the till"</dt><dd class.danger={counted.cash < 0}>{pounds(counted.cash)}</dd>
-      </div>
-      <div><dt>"Reputation"</dt><dd>"{counted.reputation}" <small>" of 100"</small></dd></div>
-    </dl>
-    <nav class="row" aria-label="The game">
-      <button class="ghost" on.click={@shows_books = true}>
-        <Icon name={icons.book_open}/>"The books"
-      </button>
-      <button class="ghost" on.click={ask_to_start_again()}>
-        <Icon name={icons.rotate_ccw}/>"New game"
-      </button>
-    </nav>
-  </header>
-}
-
-action ask_to_start_again() {
-  skip if running
-
-  is_sure = await dialog.confirm(
-    "Give up this inn?",
-    detail: "You'll inherit it afresh, with different weather.",
-    accept: "Start again",
-    decline: "Keep playing",
-    is_destructive: true,
-  )
-  if is_sure { session.start_again() }
-}
-
-view Desk() {
-  inn = session.game.inn
-
-  <aside class="desk" aria-label="The desk">
-    <div class="papers" key={session.scene.time}>
-      match session.phase {
-        :planning => if inn.ending() is some(ending) {
-          <Verdict game={session.game} ending={ending}/>
-        } else {
-          if session.picked is some(thing) { <CloserLook key={thing} thing={thing} inn={inn}/> }
-          <Tonight inn={inn} forecast={session.forecast}/>
-          <Staff inn={inn}/>
-        }
-        :storm(hour) => if session.game.last_night is some(night) {
-          <NightWatch night={night} hour={hour}/>
-        }
-        :morning => if session.game.last_night is some(night) { <Morning night={night}/> }
-      }
-    </div>
-    <footer>
-      <button disabled={not session.can_undo} on.click={session.undo()}>
-        <Icon name={icons.undo_2}/>"Undo"
-      </button>
-      <button class="primary" on.click={session.move_on()}>{next_step()}</button>
-    </footer>
-  </aside>
-}
-
-fn next_step() -> Text {
-  match session.phase {
-    :planning if session.is_over => "Inherit it again"
-    :planning => "Open for the night"
-    :storm(_) => "Skip to morning"
-    :morning if session.is_over => "Close the books"
-    :morning => "On to {session.game.inn.season().name}"
-  }
 }

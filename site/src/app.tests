@@ -1,4 +1,6 @@
 import test_tabs { css, open_tab }
+import ./rules/players
+import ./visit { resume, till }
 
 with test_tabs
 
@@ -21,3 +23,38 @@ test "the water is drawn along the timbers, and drips from their feet" {
   expect tab.count(css(`.wood[d="M490 104L665 262"], .wood[d="M665 262L735 334"]`)) == 2
   expect tab.count(css(`.drip[d="M735 334V400"]`)) == 1
 }
+
+test "doing as the welcome says keeps every guest dry on the first night" {
+  tab = open_tab("/")
+  for place in [
+    "east side of Coot", "east side of Otter", "west side of Swan", "east side of Swan",
+  ] {
+    tab.click("Bucket over the {place}")
+  }
+
+  tab.click("Hire a porter")
+  expect tab.is_visible("Every guest will stay dry.")
+  visit.skip_night(tab)
+  expect tab.is_visible("No complaints") and till(tab) == "£111"
+}
+
+test "the keys work, but not behind a dialog" {
+  tab = open_tab("/")
+  tab.click("Hire a porter")
+  tab.press("u")
+  expect tab.is_visible("0 porters")
+  tab.press("?")
+  expect tab.is_visible("Water runs downhill")
+  tab.press("n")
+  tab.press("escape")
+  tab.press("n")
+  expect tab.is_visible("Skip to morning")
+}
+
+test "hurrying past the last night doesn't throw the verdict away" {
+  tab = resume(players.play(:idler, 1871, seasons: 12))
+  for _ in 0..6 { tab.press("n") }
+  expect tab.is_visible("The bank takes the keys")
+}
+
+test "clicking at random never breaks the page" { open_tab("/").run_random_steps(120) }

@@ -88,7 +88,7 @@ pub fn start_again() {
 
 pub fn move_on() {
   match @phase {
-    :planning => if @is_over { start_again() } else { open_doors() }
+    :planning => if not @is_over { open_doors() }
     :storm(_) => {
       open_doors.stop()
       @phase = :morning

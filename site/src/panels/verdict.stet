@@ -2,6 +2,7 @@
 import ../rules/game { Game }
 import ../rules/inn { Ending, overdraft }
 import ../rules/valuation
+import ../session
 import ./sums { Sums }
 import ./words { pounds }
 
@@ -38,5 +39,6 @@ pub view Verdict(game: Game, ending: Ending) {
       "gave {pounds(game.books.sum(it => it.accounts.refunds))} of it back, "
       "and spent {pounds(game.books.sum(it => it.works))} on the inn."
     </p>
+    <button class="primary" on.click={session.start_again()}>"Inherit it again"</button>
   </section>
 }

@@ -1,0 +1,56 @@
+// The panel beside the cutaway, which changes with the time of day.
+import icons { Icon }
+import ../rules/inn { Inn }
+import ../session
+import ./closer_look { CloserLook }
+import ./guide { Welcome }
+import ./morning { Morning }
+import ./night_watch { NightWatch }
+import ./staff { Staff }
+import ./tonight { Tonight }
+import ./verdict { Verdict }
+
+pub view Desk() {
+  <aside class="desk" aria-label="The desk" tabindex="-1">
+    <div class="papers" key={session.scene.time}><Papers/></div>
+    if next_step() is some(label) {
+      <footer>
+        <button disabled={not session.can_undo} on.click={session.undo()}>
+          <Icon name={icons.undo_2}/>"Undo"
+        </button>
+        <button class="primary" on.click={session.move_on()}>{label}</button>
+      </footer>
+    }
+  </aside>
+}
+
+view Papers() {
+  game = session.game
+
+  match (session.phase, game.last_night, game.inn.ending()) {
+    (:storm(hour), some(night), _) => <NightWatch night={night} hour={hour}/>
+    (:morning, some(night), _) => <Morning night={night}/>
+    (_, _, some(ending)) => <Verdict game={game} ending={ending}/>
+    else => <Plans inn={game.inn}/>
+  }
+}
+
+view Plans(inn: Inn) {
+  if session.picked is some(thing) {
+    <CloserLook key={thing} thing={thing} inn={inn}/>
+  } else if inn.turn == 0 {
+    <Welcome/>
+  }
+  <Tonight inn={inn} forecast={session.forecast}/>
+  <Staff inn={inn}/>
+}
+
+fn next_step() -> Text? {
+  match session.phase {
+    :planning if session.is_over => none
+    :planning => "Open for the night"
+    :storm(_) => "Skip to morning"
+    :morning if session.is_over => "Close the books"
+    :morning => "On to {session.game.inn.season().name}"
+  }
+}

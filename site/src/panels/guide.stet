@@ -1,0 +1,62 @@
+// The welcome on the first day, and the rules in full.
+import widgets/dialog
+import ../rules/guests { soaking_pints }
+import ../rules/inn { overdraft, survey_seasons }
+import ../rules/roof { patch_seasons }
+import ../rules/rot
+import ../rules/water { bucket_pints }
+import ./dialog_title { DialogTitle }
+import ./words { pounds }
+
+pub view Welcome() {
+  <section class="welcome">
+    <h2>"It's all yours"</h2>
+    <p>
+      "Your uncle has left you twelve bedrooms and this roof. You have ten years to make it good."
+    </p>
+    <p>
+      "Pick a spot under each drip to " <b>"set a bucket"</b> ", and " <b>"hire a porter"</b>
+      " to empty them. Pick any red slates or green timber to " <b>"mend it"</b> "."
+    </p>
+  </section>
+}
+
+// `children` is the list of keys.
+pub view Guide(children: view(), on.close) {
+  <dialog.Dialog class="roomy" aria-label="How to play" on.close={on.close()}>
+    <DialogTitle title="How to play" on.close={on.close()}/>
+    <div class="topics">
+      <Topic title="Ten wet years">
+        "Each season is played as its worst night. After forty, the inn is valued by its cash, rents and "
+        "reputation, less its holes and rot. The weather and the upkeep get worse as you go, and the bank "
+        "takes the inn if you owe more than {pounds(overdraft)}."
+      </Topic>
+      <Topic title="Water runs downhill">
+        "Rain gets in at red slates. At each peg it takes the steepest timber down, and where there's none it "
+        "drips. Timbers that only cross don't touch. The lowest rafters lead to the gutters."
+      </Topic>
+      <Topic title="Buckets and porters">
+        "A bucket holds {bucket_pints} pints. Each porter empties one an hour, and goes most often to the "
+        "worst leaks. Buckets do nothing for the timbers above them."
+      </Topic>
+      <Topic title="Tar and slates">
+        "A patch lasts {patch_seasons} nights, and only moves the leak. The water runs down the roof, over "
+        "patches and tight blue slates, and gets in under the first old ones. New slates end a leak."
+      </Topic>
+      <Topic title="Rot and inspections">
+        "Wet timber rots. From {rot.rooted}% it rots even when dry, at {rot.sagging}% it sags and drips, and "
+        "at {rot.rotten}% the rooms below are unsafe. An inspection shows the rot and forecasts the water "
+        "for {survey_seasons} nights."
+      </Topic>
+      <Topic title="Guests">
+        "A guest whose room gets wet has half the rent back, or all of it from {soaking_pints} pints. Refunds "
+        "cost you reputation, which is what brings guests. Once you're turning them away, build a wing."
+      </Topic>
+    </div>
+    <div class="wide-only">children()</div>
+  </dialog.Dialog>
+}
+
+view Topic(title: Str, children: view()) {
+  <section><h3>{title}</h3><p>children()</p></section>
+}
