@@ -14,6 +14,10 @@ h2, h3 { font-family: var(--font-heading) }
 h2 { font-size: 1.4rem }
 h3 { font-size: 1.15rem }
 small { color: var(--muted-foreground) }
+/* The sky has room for the zoom buttons, and the bottom corner has a bedroom. */
+.zoomable-buttons { inset: 0.5rem 0.5rem auto auto }
+
+dialog { background: var(--card) }
 dialog.roomy { width: min(50rem, 100vw - 1.5rem); max-width: none }
 
 @media (prefers-reduced-motion: reduce) {

@@ -9,6 +9,10 @@
 
 main { display: grid; grid-template-columns: minmax(0, 1fr); gap: 1rem }
 
+@media (max-width: 40rem) {
+  .stage { margin-inline: -0.75rem }
+}
+
 @media (min-width: 56rem) {
   main { grid-template-columns: minmax(0, 1fr) var(--desk-width) }
 }

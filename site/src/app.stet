@@ -1,4 +1,5 @@
 // The page: the cutaway, and beside it the desk where the innkeeper gives orders.
+import extra/zoomable { Zoomable }
 import widgets/dialog
 import widgets/shortcuts { Command }
 import widgets/tooltips
@@ -40,8 +41,8 @@ view Page() {
   <div class="game" on.keydown={hear(event)}>
     <Masthead on.books={@reading = :books} on.guide={@reading = :guide}/>
     <main>
-      <div>
-        <Cutaway scene={session.scene}/>
+      <div class="stage">
+        <Zoomable label="The inn" most={4.0}><Cutaway scene={session.scene}/></Zoomable>
         <Gauge water={session.scene.inn.water}/>
       </div>
       <Desk/>

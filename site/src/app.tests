@@ -1,4 +1,4 @@
-import test_tabs { css, open_tab }
+import test_tabs { css, open_blank_tab, open_tab }
 import ./rules/players
 import ./visit { resume, till }
 
@@ -58,3 +58,14 @@ test "hurrying past the last night doesn't throw the verdict away" {
 }
 
 test "clicking at random never breaks the page" { open_tab("/").run_random_steps(120) }
+
+test "the page fits a phone, and the cutaway can still be tapped when it's zoomed in" {
+  tab = open_blank_tab()
+  tab.add_touch_screen()
+  tab.resize(390, 800)
+  tab.visit("/")
+  expect not tab.overflows_horizontally(css("html"))
+  tab.tap("Zoom in")
+  tab.tap("Bucket over the west side of Royal Suite")
+  expect till(tab) == "£77"
+}

@@ -35,13 +35,13 @@ fn lines_of(books: [Entry]) -> List<Line> {
 
 pub view Books(books: List<Entry>, on.close) {
   live columns = [
-    data_table.column("season", "Season"),
-    data_table.column("rent", "Rent", numeric: true),
-    data_table.column("refunds", "Refunds", numeric: true),
-    data_table.column("wages", "Wages", numeric: true),
-    data_table.column("upkeep", "Upkeep", numeric: true),
-    data_table.column("works", "Works", numeric: true),
-    data_table.column("till", "Left in the till", numeric: true),
+    data_table.column("season", "Season", width: 130),
+    data_table.column("rent", "Rent", width: 100, numeric: true),
+    data_table.column("refunds", "Refunds", width: 100, numeric: true),
+    data_table.column("wages", "Wages", width: 100, numeric: true),
+    data_table.column("upkeep", "Upkeep", width: 100, numeric: true),
+    data_table.column("works", "Works", width: 100, numeric: true),
+    data_table.column("till", "Till", width: 100, numeric: true),
   ]
   live table = data_table.table(
     lines_of(books),

@@ -1,4 +1,4 @@
-.gauge, ul { display: flex; flex-wrap: wrap; align-items: center; gap: 0.2rem 1rem }
+.gauge, ul { display: flex; flex-wrap: wrap; align-items: center; gap: 0.2rem 0.75rem }
 .gauge { padding: 0.6rem 0.2rem 0; font-size: 0.85rem; font-variant-numeric: tabular-nums }
 .bar { display: flex; flex: 1 0 5rem; height: 0.6rem; overflow: hidden; border-radius: 1rem; background: var(--border) }
 span { background: var(--fate); transition: flex-grow 0.5s }
