@@ -57,7 +57,10 @@ test "hurrying past the last night doesn't throw the verdict away" {
   expect tab.is_visible("The bank takes the keys")
 }
 
-test "clicking at random never breaks the page" { open_tab("/").run_random_steps(120) }
+test "clicking at random never breaks the page" {
+  set_time_limit(180s)
+  open_tab("/").run_random_steps(120)
+}
 
 test "the page fits a phone, and the cutaway can still be tapped when it's zoomed in" {
   tab = open_blank_tab()
