@@ -28,12 +28,12 @@ pub view Guide(children: view(), on.close) {
     <div class="topics">
       <Topic title="Ten wet years">
         "Each season is played as its worst night. After forty, the inn is valued by its cash, rents and "
-        "reputation, less its holes and rot. The weather and the upkeep get worse as you go, and the bank "
+        "reputation, less its holes and rot. The weather, the upkeep and the price of slates all get worse, and the bank "
         "takes the inn if you owe more than {pounds(overdraft)}."
       </Topic>
       <Topic title="Water runs downhill">
-        "Rain gets in at red slates. At each peg it takes the steepest timber down, and where there's none it "
-        "drips. Timbers that only cross don't touch. The lowest rafters lead to the gutters."
+        "Gales crack worn slates, and rain gets in at the red ones. At each peg it takes the steepest timber down, and where there's none it "
+        "drips to the floor. Timbers that only cross don't touch. The lowest rafters lead to the gutters."
       </Topic>
       <Topic title="Buckets and porters">
         "A bucket holds {bucket_pints} pints. Each porter empties one an hour, and goes most often to the "

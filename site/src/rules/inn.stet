@@ -62,6 +62,7 @@ pub fn Inn.ending(self) -> Ending? {
   }
 }
 
+pub fn Inn.years_kept(self) -> Int { @turn / 4 }
 pub fn Inn.season(self) -> Season { weather.season_of(@turn) }
 pub fn Inn.weather(self) -> Weather { weather.on_turn(@seed, @turn) }
 
@@ -82,7 +83,7 @@ pub fn Inn.known_rot(self, timber: Timber) -> Rot? {
 }
 
 pub fn Inn.upkeep(self) -> Int {
-  house_upkeep + yearly_rise * (@turn / 4) + wing_upkeep * @parts.count(part => part != :house)
+  house_upkeep + yearly_rise * @years_kept() + wing_upkeep * @parts.count(part => part != :house)
 }
 
 pub fn Inn.wages(self) -> Int { porter_wage * @porters }

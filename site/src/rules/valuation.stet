@@ -1,7 +1,7 @@
 // What the inn is worth at the end, which is the player's score.
 import ./inn { Inn }
 import ./rot
-import ./works
+import ./works { Work }
 
 pub data Valuation { cash: Int, rooms: Int, good_name: Int, repairs: Int }
 
@@ -9,13 +9,14 @@ pub fn Valuation.total(self) -> Int { @cash + @rooms + @good_name - @repairs }
 
 // A buyer takes off twice the price of each repair, so it never pays to leave one for them.
 pub fn of(inn: Inn) -> Valuation {
-  holes = inn.slates().map(slate => inn.roof.condition(slate)).filter(it => it.hole > 0)
+  holes = inn.slates().filter(slate => inn.roof.condition(slate).hole > 0)
   decay = inn.timbers().map(timber => inn.woodwork.rot_in(timber)).filter(it => it >= rot.rooted)
   Valuation {
     cash: inn.cash,
     rooms: 7 * inn.rooms().sum(room => Int(inn.rent_of(room))),
     good_name: 3 * inn.reputation,
-    repairs: 2 * (holes.sum(works.price_to_reslate) + decay.sum(rot.price_to_replace)),
+    repairs: 2
+      * (holes.sum(slate => Work.reslate(slate).price(inn)) + decay.sum(rot.price_to_replace)),
   }
 }
 

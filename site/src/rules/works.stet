@@ -31,14 +31,19 @@ pub table Refusal | reason: Str {
   not_surveyed    | "The carpenter won't cut on a guess. Have the roof inspected first."
 }
 
-pub fn price_to_reslate(condition: Condition) -> Int { 30 + 10 * Int(condition.hole) }
+pub const bucket_price = 3
+
+// The slater's prices rise each year, which keeps buckets and tar tempting to the end.
+fn price_to_reslate(condition: Condition, year: Int) -> Int {
+  30 + 10 * Int(condition.hole) + 4 * year
+}
 
 pub fn Work.price(self, inn: Inn) -> Int {
   match self {
-    :place_bucket(_) => if inn.spare_buckets > 0 { 0 } else { 3 }
+    :place_bucket(_) => if inn.spare_buckets > 0 { 0 } else { bucket_price }
     :lift_bucket(_) | :hire_porter | :dismiss_porter | :shut(_) | :reopen(_) => 0
     :patch(_) => 6
-    :reslate(slate) => price_to_reslate(inn.roof.condition(slate))
+    :reslate(slate) => price_to_reslate(inn.roof.condition(slate), inn.years_kept())
     :inspect => 20
     :replace(timber) => rot.price_to_replace(inn.woodwork.rot_in(timber))
     :furnish(_) => 35

@@ -57,3 +57,8 @@ test "a wing adds two bedrooms, and nothing can be done there until it's built" 
   expect rich.rooms().size == 14 and Work.furnish(:willow).refusal(rich) is none
   expect Work.place_bucket(15).refusal(rich) == :not_built
 }
+
+test "slates and upkeep cost more each year" {
+  later = Inn { ..with_cash(0), turn: 9 }
+  expect (Work.reslate(:west_1).price(later), later.upkeep()) == (58, 46)
+}
