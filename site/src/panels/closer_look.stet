@@ -2,7 +2,7 @@
 import icons { Icon }
 import ../rules/frame { Part, Spot, Timber }
 import ../rules/inn { Inn, furnished_premium, wing_upkeep }
-import ../rules/roof { Condition, Slate, patch_seasons }
+import ../rules/roof { Condition, Slate, cracking_wear, patch_seasons }
 import ../rules/rooms { Room }
 import ../rules/rot { Rot }
 import ../rules/water { bucket_pints }
@@ -50,6 +50,11 @@ table slate_report(condition: Condition) -> Str {
 view AtSlates(slate: Slate, inn: Inn) {
   <p>
     {slate_report(inn.roof.condition(slate))}
+    if session.scene.failing.has(slate) {
+      <b>" The surveyor says that they'll crack tonight."</b>
+    } else if inn.is_surveyed() and inn.roof.condition(slate) == :worn {
+      " The survey finds {inn.roof.wear_of(slate)}% wear, and slates crack at {cracking_wear}%."
+    }
     if inn.roof.is_patched(slate) {
       " The patch will hold for {inn.roof.patch_left(slate).with_noun("night", "nights")}."
     }

@@ -2,6 +2,7 @@
 import ../rules/frame { Part }
 import ../rules/rooms
 import ../rules/scene { Scene }
+import ../rules/works
 import ../session { Thing }
 import ./bedroom { Bedroom }
 import ./house
@@ -54,11 +55,10 @@ view RoofLayer(scene: Scene) {
 }
 
 view WaterLayer(scene: Scene) {
-  roof = scene.inn.roof
   is_running = scene.time != :dawn
 
-  for hole in scene.inn.slates().filter(slate => roof.is_patched(slate)) {
-    <Runoff hole={hole} entry={roof.entry_for(hole)} is_running={is_running}/>
+  for diversion in scene.diversions {
+    <Runoff hole={diversion.patched} entry={diversion.entry} is_running={is_running}/>
   }
   for stream in scene.streams key stream.leak.hole {
     <Trickle stream={stream} is_running={is_running}/>
@@ -66,9 +66,11 @@ view WaterLayer(scene: Scene) {
 }
 
 view LoftLayer(scene: Scene) {
+  price = if scene.time == :day { some(works.price_of_bucket(scene.inn)) } else { none }
+
   for spot in scene.bucket_spots() {
     <Pickable thing={:spot(spot)} label="Bucket {rooms.place_of(spot)}">
-      <BucketSpot spot={spot} pints={scene.inn.bucket_at(spot)} is_inviting={scene.time == :day}/>
+      <BucketSpot spot={spot} pints={scene.inn.bucket_at(spot)} price={price}/>
     </Pickable>
   }
   for i, spot in scene.porters key i { <Porter spot={spot} is_working={scene.time == :night}/> }

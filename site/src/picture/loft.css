@@ -4,7 +4,8 @@
 .rim, .handle { fill: none; stroke: #d5dde2; stroke-width: 2.5; stroke-linejoin: round }
 .handle { stroke-width: 1.5 }
 .full { stroke: #ff8a6b }
-.chalk { fill: none; stroke: #efe6d6; stroke-width: 1.5; opacity: 0.55 }
+.chalk { fill: #33282acc; stroke: #a59a8e; stroke-width: 1.5 }
+.price { fill: #d9cfbf; font-size: 14px; text-anchor: middle }
 
 .porter { pointer-events: none; transition: translate 0.45s ease-in-out }
 .working { animation: trot 0.2s ease-in-out infinite alternate }

@@ -11,8 +11,8 @@ fn pail(height: Int) -> Text {
   "M-13 0H13L{13.0 + flare} {-height}H{-13.0 - flare}Z"
 }
 
-// `pints` is none if the spot has no bucket.
-pub view BucketSpot(spot: Spot, pints: Int?, is_inviting: Bool) {
+// `pints` is none if the spot has no bucket, and `price` is none while none can be set down.
+pub view BucketSpot(spot: Spot, pints: Int?, price: Int?) {
   <g transform="translate({frame.middle_of(spot)} {layout.loft_floor(spot)})">
     <rect class="outline" x="-30" y="-52" width="60" height="52" rx="8"/>
     if pints is some(held) {
@@ -20,9 +20,9 @@ pub view BucketSpot(spot: Spot, pints: Int?, is_inviting: Bool) {
       <path class="bucket" d={pail(bucket_height)}/>
       <path class="contents" d={pail(held * bucket_height / bucket_pints)}/>
       <path class="rim" class.full={held == bucket_pints} d={pail(bucket_height)}/>
-    } else if is_inviting {
+    } else if price is some(pounds) {
       <path class="chalk" d={pail(bucket_height)} stroke-dasharray="4 4"/>
-      <path class="chalk" d="M-6-16H6M0-22v12"/>
+      <text class="price" y="-11">"£{pounds}"</text>
     }
   </g>
 }

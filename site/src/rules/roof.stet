@@ -39,6 +39,10 @@ pub table Condition | label: Str | hole: u8 {
 
 pub type Wear = Int where 0 <= it <= 100
 
+pub const cracking_wear = 60
+
+claim every wear: Wear { (condition_at(wear).hole > 0) == (wear >= cracking_wear) }
+
 table condition_at(wear: Wear) -> Condition {
   0..25  => :tight
   25..60 => :worn

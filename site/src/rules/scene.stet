@@ -3,7 +3,7 @@ import ./frame { Spot }
 import ./guests { Booking }
 import ./inn { Inn }
 import ./night { Night }
-import ./roof { Slate }
+import ./roof { Roof, Slate }
 import ./rooms { Room }
 import ./storm { Stream }
 
@@ -19,6 +19,9 @@ pub data RoomScene {
   refund: Int = 0,
 }
 
+// The water that a patch turns away. Its entry is none if it reaches the gutter.
+pub data Diversion { key patched: Slate, entry: Slate? }
+
 pub type Time = day | night | dawn
 
 pub data Scene {
@@ -27,6 +30,7 @@ pub data Scene {
   rooms: List<RoomScene>,
   porters: List<Spot>,
   streams: List<Stream> = [],
+  diversions: List<Diversion> = [],
   // Slates that are whole now, but that the surveyor expects to crack tonight.
   failing: List<Slate> = [],
 }
@@ -36,6 +40,7 @@ pub fn by_day(inn: Inn, forecast: Night?) -> Scene {
   var scene = Scene { time: :day, inn, rooms: rooms_of(inn), porters: porters_at(inn, []) }
   feared = forecast else return scene
   scene.streams = feared.storm.streams
+  scene.diversions = diversions_on(feared.roof)
   scene.failing = inn.slates()
     .filter(slate => inn.roof.condition(slate).hole == 0 and feared.roof.condition(slate).hole > 0)
   for edit shown in scene.rooms { shown.is_at_risk = feared.wet_rooms().has(shown.room) }
@@ -46,7 +51,14 @@ pub fn at_hour(night: Night, hour: Int) -> Scene {
   now = night.storm.hours[hour]
   inn = Inn { ..night.before, roof: night.roof, water: now.water }
   rooms = rooms_of(inn).map(shown => RoomScene { ..shown, pints: now.water.in_room(shown.room) })
-  Scene { time: :night, inn, rooms, porters: porters_at(inn, now.emptied), streams: now.streams }
+  Scene {
+    time: :night,
+    inn,
+    rooms,
+    porters: porters_at(inn, now.emptied),
+    streams: now.streams,
+    diversions: diversions_on(night.roof),
+  }
 }
 
 pub fn at_dawn(night: Night) -> Scene {
@@ -57,6 +69,11 @@ pub fn at_dawn(night: Night) -> Scene {
   }
 
   scene
+}
+
+fn diversions_on(roof: Roof) -> List<Diversion> {
+  patches = Slate.all.filter(slate => roof.is_patched(slate))
+  patches.map(patched => Diversion { patched, entry: roof.entry_for(patched) })
 }
 
 fn rooms_of(inn: Inn) -> List<RoomScene> {

@@ -31,7 +31,9 @@ pub table Refusal | reason: Str {
   not_surveyed    | "The carpenter won't cut on a guess. Have the roof inspected first."
 }
 
-pub const bucket_price = 3
+pub fn price_of_bucket(inn: Inn) -> Int {
+  if inn.spare_buckets > 0 { 0 } else { 3 }
+}
 
 // The slater's prices rise each year, which keeps buckets and tar tempting to the end.
 fn price_to_reslate(condition: Condition, year: Int) -> Int {
@@ -40,7 +42,7 @@ fn price_to_reslate(condition: Condition, year: Int) -> Int {
 
 pub fn Work.price(self, inn: Inn) -> Int {
   match self {
-    :place_bucket(_) => if inn.spare_buckets > 0 { 0 } else { bucket_price }
+    :place_bucket(_) => price_of_bucket(inn)
     :lift_bucket(_) | :hire_porter | :dismiss_porter | :shut(_) | :reopen(_) => 0
     :patch(_) => 6
     :reslate(slate) => price_to_reslate(inn.roof.condition(slate), inn.years_kept())
