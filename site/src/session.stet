@@ -5,7 +5,7 @@ import ./rules/game { Diary, Entry, Game, Move }
 import ./rules/night
 import ./rules/roof { Slate }
 import ./rules/rooms { Room }
-import ./rules/scene { Scene, at_dawn, at_hour, by_day }
+import ./rules/scene { Scene, at_dawn, at_hour, at_the_end, by_day }
 import ./rules/weather
 import ./rules/works { Work }
 
@@ -31,7 +31,7 @@ pub live forecast = night.forecast(@game.inn)
 pub live scene: Scene = match (@phase, @game.last_night) {
   (:storm(hour), some(last)) => at_hour(last, hour)
   (:morning, some(last)) => at_dawn(last)
-  else => by_day(@game.inn, @forecast)
+  else => if @is_over { at_the_end(@game.inn) } else { by_day(@game.inn, @forecast) }
 }
 
 // A night is left out of the books until the morning, so that they don't give it away.

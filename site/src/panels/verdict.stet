@@ -1,6 +1,6 @@
 // How the game ended.
 import ../rules/game { Game }
-import ../rules/inn { Ending, overdraft }
+import ../rules/inn { Ending, Inn, overdraft }
 import ../rules/valuation
 import ../session
 import ./sums { Sums }
@@ -17,20 +17,7 @@ pub view Verdict(game: Game, ending: Ending) {
         </p>
         <p>"Buckets save the rent, but only slates and timber stop the rot."</p>
       }
-      :survived => {
-        worth = valuation.of(game.inn)
-        <small>"Ten years on, the county guide calls it"</small>
-        <h2>{valuation.title_for(worth.total())}</h2>
-        <Sums
-          lines={[
-            ("In the till", worth.cash),
-            ("{game.inn.rooms().size} bedrooms", worth.rooms),
-            ("Its good name", worth.good_name),
-            ("Holes and rot", -worth.repairs),
-            ("The inn is worth", worth.total()),
-          ]}
-        />
-      }
+      :survived => <Appraisal inn={game.inn}/>
     }
   </section>
   <section>
@@ -41,4 +28,24 @@ pub view Verdict(game: Game, ending: Ending) {
     </p>
     <button class="primary" on.click={session.start_again()}>"Inherit it again"</button>
   </section>
+}
+
+view Appraisal(inn: Inn) {
+  worth = valuation.of(inn)
+  rank = valuation.rank_for(worth.total())
+
+  <small>"Ten years on, the county guide calls it"</small>
+  <h2>{rank.title}</h2>
+  <Sums
+    lines={[
+      ("In the till", worth.cash),
+      ("{inn.rooms().size} bedrooms", worth.rooms),
+      ("Its good name", worth.good_name),
+      ("Holes and rot", -worth.repairs),
+      ("The inn is worth", worth.total()),
+    ]}
+  />
+  if rank.next() is some(next) {
+    <small>"At {pounds(next.least_worth)} it would have been “{next.title}”."</small>
+  }
 }

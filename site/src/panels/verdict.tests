@@ -9,7 +9,7 @@ test "an innkeeper who does nothing is warned, then ruined, and can begin again"
   expect tab.is_visible("You're in debt. The bank takes the inn if you owe more than £100.")
   skip_night(tab)
   tab.click("Close the books")
-  expect tab.is_visible("The bank takes the keys")
+  expect tab.is_visible("The bank takes the keys") and tab.count(css(".guest, .rainbow")) == 0
   tab.click("Inherit it again")
   expect figures(tab) == ["Spring 1871", "£80", "40 of 100"]
 }
@@ -20,6 +20,7 @@ test "the fortieth night ends in a valuation" {
   skip_night(tab)
   tab.click("Close the books")
   expect figures(tab)[0] == "Winter 1880"
+  expect tab.is_visible("A Fine Old Inn") and tab.count(css(".rainbow")) == 1
 
   var ended = diary.replay()
   expect ended.play(:open_doors)

@@ -20,7 +20,12 @@ pub view Cutaway(scene: Scene) {
     role="group"
     aria-label="A cutaway of the inn"
   >
-    <Landscape season={inn.season()} weather={inn.weather()} is_raining={scene.time != :dawn}/>
+    <Landscape
+      season={inn.season()}
+      weather={inn.weather()}
+      is_raining={scene.time != :dawn}
+      has_rainbow={scene.has_rainbow}
+    />
     <house.Walls parts={inn.parts}/>
     <RoofLayer scene={scene}/>
     <WaterLayer scene={scene}/>

@@ -8,6 +8,7 @@ stop, path, rect { transition: stop-color 0.8s, fill 0.8s }
 .zenith { stop-color: var(--zenith) }
 .horizon { stop-color: var(--horizon) }
 .clouds { fill: var(--cloud); animation: drift 24s ease-in-out infinite alternate }
+.rainbow { fill: none; stroke-width: 11; opacity: 0.5 }
 .far-hills { fill: color-mix(in srgb, var(--grass) 30%, var(--zenith)) }
 .near-hills, .turf { fill: color-mix(in srgb, var(--grass), #0e1a26 var(--dusk)) }
 .leaves { fill: color-mix(in srgb, var(--leaves), #0e1a26 var(--dusk)) }

@@ -10,7 +10,7 @@ fn slant(gale: Side?) -> Int {
   }
 }
 
-pub view Landscape(season: Season, weather: Weather, is_raining: Bool) {
+pub view Landscape(season: Season, weather: Weather, is_raining: Bool, has_rainbow: Bool) {
   <g class="in-{season.name}" aria-hidden="true">
     <defs>
       <linearGradient id="sky" x2="0" y2="1">
@@ -22,6 +22,7 @@ pub view Landscape(season: Season, weather: Weather, is_raining: Bool) {
       </pattern>
     </defs>
     <rect x="-50" width="1220" height="760" fill="url(#sky)"/>
+    if has_rainbow { <Rainbow/> }
     <g class="clouds">
       <Cloud place="translate(-30 90) scale(1.3)"/>
       <Cloud place="translate(240 40)"/>
@@ -39,6 +40,14 @@ pub view Landscape(season: Season, weather: Weather, is_raining: Bool) {
     }
     <rect class="earth" x="-50" y={ground} width="1220" height="48"/>
     <rect class="turf" x="-50" y={ground - 2} width="1220" height="8"/>
+  </g>
+}
+
+view Rainbow() {
+  <g class="rainbow">
+    for band in 0..7 {
+      <circle cx="560" cy="660" r={640 - 11 * band} stroke="hsl({band * 44} 85% 65%)"/>
+    }
   </g>
 }
 

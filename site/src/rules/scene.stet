@@ -33,6 +33,7 @@ pub data Scene {
   diversions: List<Diversion> = [],
   // Slates that are whole now, but that the surveyor expects to crack tonight.
   failing: List<Slate> = [],
+  has_rainbow: Bool = false,
 }
 
 // By day the water is only drawn if there's a survey to say where it will go.
@@ -64,11 +65,19 @@ pub fn at_hour(night: Night, hour: Int) -> Scene {
 pub fn at_dawn(night: Night) -> Scene {
   var scene = Scene { ..at_hour(night, night.storm.hours.size - 1), time: :dawn }
   scene.inn.water = night.after.water
+  scene.has_rainbow = night.storm.streams.is_empty()
   for edit shown in scene.rooms {
     shown.refund = night.receipts.first_where(it => it.booking.room == shown.room)?.refund else 0
   }
 
   scene
+}
+
+// The last picture is of a bright morning, or of an empty house in the dark.
+pub fn at_the_end(inn: Inn) -> Scene {
+  has_survived = inn.ending() == :survived
+  time: Time = if has_survived { :dawn } else { :night }
+  Scene { time, inn, rooms: rooms_of(inn), porters: [], has_rainbow: has_survived }
 }
 
 fn diversions_on(roof: Roof) -> List<Diversion> {

@@ -20,9 +20,15 @@ pub fn of(inn: Inn) -> Valuation {
   }
 }
 
-pub table title_for(worth: Int) -> Str {
-  4000.. => "The Driest House in the County"
-  2500.. => "A Fine Old Inn"
-  1200.. => "A Respectable House"
-  else   => "Still the Inn of Buckets"
+pub table Rank | title: Str                 | least_worth: Int {
+  leaky        | "Still the Inn of Buckets" | 0
+  respectable  | "A Respectable House"      | 1200
+  fine         | "A Fine Old Inn"           | 2500
+  driest       | "The Pride of the County"  | 4000
 }
+
+pub fn rank_for(worth: Int) -> Rank {
+  Rank.all.last_where(rank => rank.least_worth <= worth) else :leaky
+}
+
+pub fn Rank.next(self) -> Rank? { Rank.all.get(Int(self) + 1) }
