@@ -36,7 +36,8 @@ pub fn pass(before: Inn, weather: Weather) -> Night {
     (receipt.refund > 0) == (result.after.water.in_room(receipt.booking.room) > 0)
   }
 
-  // The refunds leave the till, and no storm can cost more than the rent that it brought.
+  // The till follows the receipts, and no storm can cost more than the rent that it brought.
+  claim result.accounts.rent == result.receipts.sum(receipt => receipt.booking.paid)
   claim result.accounts.refunds == result.receipts.sum(receipt => receipt.refund)
   claim result.after.cash == before.cash + result.accounts.profit()
   claim result.after.cash >= before.cash - before.wages() - before.upkeep()

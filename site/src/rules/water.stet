@@ -50,6 +50,11 @@ pub fn Water.let_in(edit self, pints: Pints, route: Route, buckets: [Spot]) -> P
     route.timbers.has(timber) or @in_timber(timber) == old @in_timber(timber)
   }
 
+  // No room gets wet unless it's under the drip.
+  claim every room: Room {
+    (route.outlet is :drip(spot) and room.is_under(spot)) or @in_room(room) == old @in_room(room)
+  }
+
   @entered += pints
   outflow = run_along(edit @in_timbers, route.timbers, pints)
   var left = outflow
@@ -90,6 +95,9 @@ fn run_along(edit levels: [Pints; timber_count], timbers: [Timber], pints: Pints
 // Each room soaks up all that it can, and the rest goes through its floor.
 fn fall_through(edit levels: [Pints; room_count], stack: [Room], pints: Pints) -> Pints {
   claim levels.sum() + result == old levels.sum() + pints
+  claim every other: Room {
+    stack.has(other) or levels[Int(other)] == old levels[Int(other)]
+  }
 
   var left = pints
   for room in stack { left = fill(edit levels[Int(room)], room_pints, left) }
