@@ -3,9 +3,9 @@
 @palette { color: #1f6470; gray: warm }
 
 :root {
-  --background: light-dark(#efe6d3, #191715);
+  --background: light-dark(#f3ebdb, #191715);
   --card: light-dark(#fdf9ef, #24211e);
-  --secondary: light-dark(#e9ddc3, #3a352f);
+  --secondary: light-dark(#ede3cc, #3a352f);
   --water: #4fbdfb;
   --font-heading: "Iowan Old Style", "Palatino Linotype", Palatino, Georgia, "Liberation Serif", serif;
 }
