@@ -5,6 +5,8 @@
 :root {
   --background: light-dark(#f3ebdb, #191715);
   --card: light-dark(#fdf9ef, #24211e);
+  --popover: light-dark(#fdf9ef, #24211e);
+  --primary-text: light-dark(#185560, #8fd0dc);
   --secondary: light-dark(#ede3cc, #3a352f);
   --water: #4fbdfb;
   --font-heading: "Iowan Old Style", "Palatino Linotype", Palatino, Georgia, "Liberation Serif", serif;
@@ -17,7 +19,6 @@ small { color: var(--muted-foreground) }
 /* The sky has room for the zoom buttons, and the bottom corner has a bedroom. */
 .zoomable-buttons { inset: 0.5rem 0.5rem auto auto }
 
-dialog { background: var(--card) }
 dialog.roomy { width: min(50rem, 100vw - 1.5rem); max-width: none }
 
 @media (prefers-reduced-motion: reduce) {
