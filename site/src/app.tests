@@ -24,6 +24,14 @@ test "the water is drawn along the timbers, and drips from their feet" {
   expect tab.count(css(`.drip[d="M735 334V400"]`)) == 1
 }
 
+test "a scissor beam that's left to sag drips from its middle, on the Royal Suite" {
+  tab = resume(players.play(:idler, 1871, seasons: 6))
+  visit.skip_night(tab)
+  expect tab.count(css(`.course[d="M525 53V81L490 104L595 198"]`)) == 1
+  expect tab.count(css(`.drip[d="M595 198V400"]`)) == 1
+  expect tab.texts(css(".wet .name")).has("Royal Suite")
+}
+
 test "doing as the welcome says keeps every guest dry on the first night" {
   tab = open_tab("/")
   for place in [

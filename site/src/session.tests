@@ -76,3 +76,38 @@ test "a damaged save starts a new game" {
   tab.reload()
   expect figures(tab) == ["Spring 1871", "£80", "40 of 100"]
 }
+
+test "a night with two patches and two buckets reads back as it was worked out by hand" {
+  orders: List<Work> = [
+    :patch(:west_1), :patch(:west_5), :place_bucket(5), :place_bucket(11), :hire_porter,
+  ]
+  tab = visit.resume(Diary { seed: 1871, moves: orders.map(work => Move.order(work)) })
+  expect weather.on_turn(1871, 0).hourly.sorted() == [1, 2, 2, 2, 2, 3, 3, 3]
+  skip_night(tab)
+
+  // Each broken slate lets in 36 pints. The gutter gets all but the 8 that its rafter holds. Past
+  // three timbers, 13 are left for Otter's bucket, and the crack sends 3 to Swan's.
+  expect tab.texts(css(".gauge li")) == ["16 caught", "82 soaked up", "0 dried", "28 drained away"]
+
+  // Another 13 fall on the Royal Suite, which holds 12, so Trout is only damp.
+  expect tab.texts(css(".wet .notice")) == ["£24 refund", "£4 refund"]
+  expect tab.texts(css(".receipts b")) == ["£24 back of", "£4 back of"]
+  expect tab.texts(css(".receipts .number"))[..3] == ["£24", "£8", "£13"]
+}
+
+test "nothing can be ordered or picked in the night" {
+  tab = open_tab("/")
+  tab.click("Open for the night")
+  tab.press_in("Bucket over the east side of Otter", "enter")
+  tab.press_in("West slates 1", "enter")
+  expect tab.count(css(`.pickable[aria-pressed="true"]`)) == 0
+  tab.click("Skip to morning")
+  expect till(tab) == "£101"
+}
+
+test "guests who find every room shut are turned away, and nobody pays" {
+  tab = visit.resume(Diary { seed: 1871, moves: Room.all.map(room => Move.order(:shut(room))) })
+  expect tab.has_text(css(".takings"), "You have no room for 8 more.")
+  skip_night(tab)
+  expect tab.is_visible("Nobody stayed.") and till(tab) == "£40"
+}

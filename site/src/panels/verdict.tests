@@ -31,6 +31,15 @@ test "the fortieth night ends in a valuation" {
     == [cash, 1575, 300, -repairs, cash + 1875 - repairs].map(pounds)
 }
 
+test "the last words add up the whole game" {
+  var diary = players.play(:idler, 1871)
+  diary.moves.insert(0, :order(:place_bucket(12)))
+  books = diary.replay().books
+  (rent, refunds) = (books.sum(it => it.accounts.rent), books.sum(it => it.accounts.refunds))
+  expect resume(diary).texts(css(".totals"))
+    == ["You took £{rent} in rent, gave £{refunds} of it back, and spent £3 on the inn."]
+}
+
 test "starting again asks first" {
   tab = open_tab("/")
   skip_night(tab)
