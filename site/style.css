@@ -6,9 +6,7 @@
   --background: light-dark(#f3ebdb, #191715);
   --card: light-dark(#fdf9ef, #24211e);
   --popover: light-dark(#fdf9ef, #24211e);
-  --primary-text: light-dark(#185560, #8fd0dc);
-  --input: light-dark(#7d7466, #8c857a);
-  --secondary: light-dark(#ede3cc, #3a352f);
+  --secondary: light-dark(#f3ead5, #3a352f);
   --water: #4fbdfb;
   --font-heading: "Iowan Old Style", "Palatino Linotype", Palatino, Georgia, "Liberation Serif", serif;
 }
