@@ -6,7 +6,7 @@
   --background: light-dark(#f3ebdb, #191715);
   --card: light-dark(#fdf9ef, #24211e);
   --popover: light-dark(#fdf9ef, #24211e);
-  --secondary: light-dark(#f3ead5, #3a352f);
+  --secondary: light-dark(#f3ead5, #2d2925);
   --water: #4fbdfb;
   --font-heading: "Iowan Old Style", "Palatino Linotype", Palatino, Georgia, "Liberation Serif", serif;
 }
