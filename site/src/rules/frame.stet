@@ -75,11 +75,21 @@ pub fn Timber.is_pegged_to(self, other: Timber) -> Bool {
   self != other and [other.top, other.foot].any(end => end == @top or end == @foot)
 }
 
+// Whether `a` falls further than `b` over the same distance across.
+spec fn is_steeper(a: Timber, b: Timber) -> Bool {
+  (Int(a.foot.y) - a.top.y) * (Int(b.foot.x) - b.top.x).abs()
+    > (Int(b.foot.y) - b.top.y) * (Int(a.foot.x) - a.top.x).abs()
+}
+
 // At the foot of a timber, water takes the steepest of those that start there.
 pub fn Timber.next(self) -> Timber? {
   claim if result is some(next) { next.top == @foot }
   claim every other in Timber.all {
     if other.top == @foot { result is not none }
+  }
+
+  claim every other: Timber {
+    if other.top == @foot and result is some(next) and other != next { is_steeper(next, other) }
   }
 
   var steepest: Timber? = none
@@ -103,6 +113,15 @@ pub fn Timber.outlet(self, is_sagging: Bool) -> Outlet? {
     min(@top.x, @foot.x) <= middle_of(spot) <= max(@top.x, @foot.x)
   }
 
+  // A timber that sags always drips, and a sound one only does from a foot that leads nowhere.
+  claim if is_sagging {
+    result is some(:drip(_))
+  } else {
+    (result is none) == (@next() is not none)
+  }
+
+  claim if not is_sagging and result is some(:drip(spot)) { middle_of(spot) == @foot.x }
+
   if is_sagging { return :drip(@sag_spot()) }
   if @ends_at_gutter() { return :gutter }
   if @next() is none { :drip(Int(@foot.x) / spot_width) } else { none }
@@ -113,6 +132,8 @@ pub type Route { pub readonly timbers: List<Timber>, pub readonly outlet: Outlet
   claim @timbers.size > 0
   // Water never jumps a gap. It joins each timber at the top, so it never climbs either.
   claim every i in 1..@timbers.size { @timbers[i].top == @timbers[i - 1].foot }
+  // At each fork it takes the steepest way.
+  claim every i in 1..@timbers.size { @timbers[i - 1].next() == @timbers[i] }
 
 pub fn Route.last(self) -> Timber { @timbers[@timbers.size - 1] }
 
@@ -121,8 +142,14 @@ pub fn route_from(start: Timber, sagging: [Timber]) -> Route {
   claim result.last().outlet(sagging.has(result.last())) == result.outlet
   claim every i in 0..result.timbers.size - 1 { not sagging.has(result.timbers[i]) }
 
+  // Every route ends.
+  claim terminates
+  claim never panics
+
   var timbers: List<Timber> = [start]
   loop {
+    decreases u16.max_value() - timbers[timbers.size - 1].top.y
+
     last = timbers[timbers.size - 1]
     if last.outlet(sagging.has(last)) is some(outlet) { return Route { timbers, outlet } }
     timbers.push(last.next() else panic("a timber with no outlet leads to another"))

@@ -34,3 +34,8 @@ test "every route ends, in the part of the inn where it began" (
 ) {
   if route_from(start, sagging).outlet is :drip(spot) { expect part_at(spot) == start.part }
 }
+
+test "the gutters are at the four eaves, and nowhere else" {
+  feet = Timber.all.filter(timber => timber.outlet(false) == :gutter).map(timber => timber.foot.x)
+  expect feet.sorted() == [0, 140, 980, 1120]
+}

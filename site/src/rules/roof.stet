@@ -88,6 +88,18 @@ pub fn Roof.age_patches(edit self) {
 // Rain that's bound for `hole` gets in at `entry`. The two differ when the hole has a patch.
 pub data Leak { hole: Slate, entry: Slate, size: u8 }
 
+// Whether both are on one slope of one part's roof, and `slate` is no higher than `other`.
+spec fn is_at_or_below(slate: Slate, other: Slate) -> Bool {
+  (lower, upper) = (slate.rafter, other.rafter)
+  lower.part == upper.part
+    and (lower.foot.x < lower.top.x) == (upper.foot.x < upper.top.x)
+    and lower.top.y >= upper.top.y
+}
+
+spec fn Roof.admits(self, slate: Slate) -> Bool {
+  @patch_left(slate) == 0 and @condition(slate) != :tight
+}
+
 // A patch doesn't get rid of water. That runs on down the roof, over patches and tight slates, and
 // gets in at the first that are neither. This is none if it reaches the gutter first.
 pub fn Roof.entry_for(self, hole: Slate) -> Slate? {
@@ -95,14 +107,51 @@ pub fn Roof.entry_for(self, hole: Slate) -> Slate? {
     not @is_patched(entry) and entry.rafter.top.y >= hole.rafter.top.y
   }
 
+  // The water stays on its own slope, and never passes slates that would let it in.
+  claim if result is some(entry) { is_at_or_below(entry, hole) and @admits(entry) }
+  claim every slate: Slate {
+    if is_at_or_below(slate, hole) and @admits(slate) {
+      result is some(entry) and is_at_or_below(slate, entry)
+    }
+  }
+
+  // Only a patch can move a leak.
+  claim if @wear_of(hole) >= cracking_wear and not @is_patched(hole) { result == hole }
+  claim terminates
+  claim never panics
+
   var slate = hole
-  while @is_patched(slate) or @condition(slate) == :tight { slate = try slate.below() }
+  while @is_patched(slate) or @condition(slate) == :tight {
+    decreases u16.max_value() - slate.rafter.top.y
+
+    slate = try slate.below()
+  }
+
   slate
 }
 
+spec fn Roof.is_leaking(self, slate: Slate) -> Bool {
+  @wear_of(slate) >= cracking_wear and @entry_for(slate) is not none
+}
+
 pub fn Roof.leaks(self) -> List<Leak> {
+  // Every hole leaks, in the house or a wing, unless its water reaches the gutter. None leaks
+  // twice.
+  claim every slate: Slate {
+    result.count(leak => leak.hole == slate) == if @is_leaking(slate) { 1 } else { 0 }
+  }
+
+  claim every leak in result {
+    @entry_for(leak.hole) == leak.entry and leak.size == @condition(leak.hole).hole
+  }
+
   var leaks = List<Leak>()
-  for hole in Slate.all {
+  for done, hole in Slate.all {
+    invariant every slate: Slate {
+      leaks.count(leak => leak.hole == slate)
+        == if Int(slate) < done and @is_leaking(slate) { 1 } else { 0 }
+    }
+
     size = @condition(hole).hole
     if size > 0 and @entry_for(hole) is some(entry) { leaks.push(Leak { hole, entry, size }) }
   }

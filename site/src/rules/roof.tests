@@ -36,3 +36,18 @@ test "new slates end a leak, and need no patch" {
   roof.reslate(:west_1)
   expect roof.leaks().is_empty() and not roof.is_patched(:west_1)
 }
+
+test "a wing's slates leak as the house's do" {
+  roof = Roof([(:west_wing_2, 60), (:east_wing_1, 95)])
+  expect roof.leaks().map(leak => (leak.entry, leak.size)) == [(:west_wing_2, 1), (:east_wing_1, 3)]
+}
+
+test "a patch at the eaves sends its water to the gutter, and not to the wing or the other slope" {
+  var roof = Roof(Slate.all.map(slate => (slate, Wear(40))) + [(:west_6, 80)])
+  roof.patch(:west_6)
+  expect roof.leaks().is_empty()
+}
+
+test "each run of slates lies on the rafter of the same name" {
+  for slate in Slate.all { expect slate.rafter.name == slate.name }
+}
