@@ -137,10 +137,15 @@ pub type Route { pub readonly timbers: List<Timber>, pub readonly outlet: Outlet
 
 pub fn Route.last(self) -> Timber { @timbers[@timbers.size - 1] }
 
+// It begins at `start`, and goes on until it meets an outlet or a timber that sags.
+pub spec fn Route.is_way_from(self, start: Timber, sagging: [Timber]) -> Bool {
+  @timbers[0] == start
+    and @last().outlet(sagging.has(@last())) == @outlet
+    and every i in 0..@timbers.size - 1 { not sagging.has(@timbers[i]) }
+}
+
 pub fn route_from(start: Timber, sagging: [Timber]) -> Route {
-  claim result.timbers[0] == start
-  claim result.last().outlet(sagging.has(result.last())) == result.outlet
-  claim every i in 0..result.timbers.size - 1 { not sagging.has(result.timbers[i]) }
+  claim result.is_way_from(start, sagging)
 
   // Every route ends.
   claim terminates

@@ -23,6 +23,21 @@ pub data Game { inn: Inn, books: List<Entry> = [], last_night: Night? = none, sp
 
 // Returns false, and does nothing, if the rules refuse the move.
 pub fn Game.play(edit self, move: Move) -> Bool {
+  claim result or identical(self, old self)
+
+  // A night begins with the inn as it was left, in that season's weather, and the game goes on from
+  // it.
+  claim if move == :open_doors { result == (old @inn.ending() is none) }
+  claim if move == :open_doors and result {
+    @last_night is some(passed)
+      and passed == night.pass(old @inn, old @inn.weather())
+      and @inn == passed.after
+  }
+
+  // Between nights, nothing is added to the water account or taken off it.
+  claim if move != :open_doors { @inn.water.entered == old @inn.water.entered }
+  claim @inn.water.carries_on_from(old @inn.water)
+
   match move {
     :order(work) => {
       price = work.price(@inn)

@@ -1,4 +1,5 @@
 // A season's turn: the wind, then the rain, then the reckoning.
+import ./frame { Timber }
 import ./guests { Booking, Receipt }
 import ./inn { Inn }
 import ./roof { Roof, Slate }
@@ -29,6 +30,38 @@ pub fn Night.wet_rooms(self) -> List<Room> {
 
 pub fn pass(before: Inn, weather: Weather) -> Night {
   require before.ending() is none
+
+  claim result.before == before and result.weather == weather
+
+  // The rain falls on the inn's own roof.
+  claim result.roof.is_worn_from(before.roof)
+
+  // Each of that roof's leaks runs from the rafter where it gets in, by the timbers as they stand.
+  claim result.storm.streams.map(stream => stream.leak) == result.roof.leaks()
+  claim every stream in result.storm.streams {
+    stream.route.is_way_from(stream.leak.entry.rafter, before.woodwork.all_sagging())
+  }
+
+  claim every hour in result.storm.hours {
+    storm.have_same_courses(hour.streams, result.storm.streams)
+  }
+
+  // A timber that's off those routes only dries, and a room that isn't under their drips is dry.
+  claim every timber: Timber {
+    storm.runs_along(result.storm.streams, timber)
+      or result.after.water.in_timber(timber)
+        == max(0, before.water.in_timber(timber) - before.season().drying)
+  }
+
+  claim every room: Room {
+    storm.drips_over(result.storm.streams, room) or result.after.water.in_room(room) == 0
+  }
+
+  // The account carries on from the night before, and grows by just the rain that got in.
+  claim result.after.water.carries_on_from(before.water)
+  claim result.after.water.entered
+    == before.water.entered
+      + weather.hourly.sum(rain => Int(rain)) * result.roof.leaks().sum(leak => Int(leak.size))
 
   // Every guest gets a receipt, which has a refund exactly when their own room has water in it.
   claim result.receipts.map(receipt => receipt.booking) == before.bookings()
@@ -69,6 +102,8 @@ pub fn forecast(inn: Inn) -> Night? {
 // Slates wear faster when they face a gale, and when the rafter under them is rotting. The gales
 // get worse over the years.
 fn weathered_roof(inn: Inn, gale: Side?) -> Roof {
+  claim result.is_worn_from(inn.roof)
+
   var roof = inn.roof
   for slate in inn.slates() {
     from_wind = if gale == side_of(slate) { 4 + inn.turn / 4 } else { 0 }

@@ -24,6 +24,21 @@ test "a careless patch at the ridge soaks the Royal Suite, and ruins its furnitu
   expect night.after.furnished == [:heron]
 }
 
+test "a wing's roof wears out too, and leaks on the wing's own guests" {
+  winged = Inn {
+    seed: 1,
+    roof: Roof([(:west_wing_1, 59), (:east_wing_2, 80)]),
+    woodwork: Woodwork([(:east_wing_2, 60)]),
+    parts: [:house, :west_wing, :east_wing],
+  }
+
+  // Each hour, two timbers take 2 of the crack's 4 pints, and the sagging rafter 1 of the
+  // break's 8.
+  refunded = pass(winged, steady()).receipts.filter(it => it.refund > 0)
+  expect refunded.map(it => (it.booking.room, it.pints, it.refund))
+    == [(:willow, 6, 12), (:alder, 12, 12), (:rush, 9, 11)]
+}
+
 test "nobody is refunded for the last season's water" {
   wet = pass(inn.inherit(1), steady()).after
   expect pass(Inn { ..wet, roof: Roof([]) }, steady()).accounts.refunds == 0

@@ -70,6 +70,11 @@ pub fn Roof.condition(self, slate: Slate) -> Condition { condition_at(@wear_of(s
 pub fn Roof.patch_left(self, slate: Slate) -> Int { @patches[Int(slate)] }
 pub fn Roof.is_patched(self, slate: Slate) -> Bool { @patch_left(slate) > 0 }
 
+// No slates have been mended, and the patches are as they were.
+pub spec fn Roof.is_worn_from(self, earlier: Roof) -> Bool {
+  @patches == earlier.patches and every slate: Slate { @wear_of(slate) >= earlier.wear_of(slate) }
+}
+
 pub fn Roof.patch(edit self, slate: Slate) { @patches[Int(slate)] = patch_seasons }
 
 pub fn Roof.reslate(edit self, slate: Slate) {

@@ -26,7 +26,12 @@ pub fn Woodwork.new(rotting: [(Timber, Rot)]) -> Woodwork {
 
 pub fn Woodwork.rot_in(self, timber: Timber) -> Rot { @rot[Int(timber)] }
 pub fn Woodwork.sags(self, timber: Timber) -> Bool { @rot_in(timber) >= sagging }
-pub fn Woodwork.all_sagging(self) -> List<Timber> { Timber.all.filter(timber => @sags(timber)) }
+
+pub fn Woodwork.all_sagging(self) -> List<Timber> {
+  claim every timber: Timber { result.has(timber) == (@rot_in(timber) >= sagging) }
+
+  Timber.all.filter(timber => @sags(timber))
+}
 
 pub fn Woodwork.replace(edit self, timber: Timber) { @rot[Int(timber)] = 0 }
 

@@ -1,12 +1,16 @@
 // One night of rain, an hour at a time, with the porters running between the buckets.
 import ./frame { Route, Spot, Timber }
 import ./roof { Leak }
+import ./rooms { Room }
 import ./water { Water }
 
 // A leak and its route. `outflow` is how much has reached the end of that.
 pub data Stream { leak: Leak, route: Route, outflow: Int = 0 }
 
 pub fn streams_of(leaks: [Leak], sagging: [Timber]) -> List<Stream> {
+  claim result.map(stream => stream.leak) == leaks
+  claim every stream in result { stream.route.is_way_from(stream.leak.entry.rafter, sagging) }
+
   leaks.map(leak => Stream { leak, route: frame.route_from(leak.entry.rafter, sagging) })
 }
 
@@ -15,6 +19,19 @@ pub data Hour { water: Water, streams: List<Stream>, emptied: List<Spot> }
 
 pub data Storm { streams: List<Stream>, hours: List<Hour> }
 
+pub spec fn runs_along(streams: [Stream], timber: Timber) -> Bool {
+  any stream in streams { stream.route.timbers.has(timber) }
+}
+
+pub spec fn drips_over(streams: [Stream], room: Room) -> Bool {
+  any stream in streams { stream.route.outlet is :drip(spot) and room.is_under(spot) }
+}
+
+// Whether these are the same leaks on the same routes, however much has flowed.
+pub spec fn have_same_courses(a: [Stream], b: [Stream]) -> Bool {
+  a.size == b.size and every i in 0..a.size { a[i].leak == b[i].leak and a[i].route == b[i].route }
+}
+
 pub fn blow(
   edit water: Water,
   take streams: List<Stream>,
@@ -22,10 +39,36 @@ pub fn blow(
   buckets: [Spot],
   porters: Size,
 ) -> Storm {
+  claim have_same_courses(result.streams, old streams)
+  claim every hour in result.hours { have_same_courses(hour.streams, old streams) }
+
+  // The account grows by just the rain that gets in, and nothing is taken off it.
+  claim water.entered
+    == old water.entered
+      + hourly.sum(rain => Int(rain)) * (old streams).sum(it => Int(it.leak.size))
+  claim water.carries_on_from(old water)
+
+  // All night, water wets only the timbers on its routes, and the rooms under their drips.
+  claim every timber: Timber {
+    runs_along(old streams, timber) or water.in_timber(timber) == old water.in_timber(timber)
+  }
+
+  claim every room: Room {
+    drips_over(old streams, room) or water.in_room(room) == old water.in_room(room)
+  }
+
   rounds = plan_rounds(water, streams, buckets, porters, hourly.size)
   var hours = List<Hour>()
+  spec sizes = streams.map(it => Int(it.leak.size))
   for hour, rain in hourly {
-    for edit stream in streams {
+    invariant have_same_courses(streams, old streams)
+    invariant water.entered == old water.entered + hourly[..hour].sum(it => Int(it)) * sizes.sum()
+
+    spec earlier = water
+    for done, edit stream in streams {
+      invariant have_same_courses(streams, old streams)
+      invariant water.entered == earlier.entered + Int(rain) * sizes[..done].sum()
+
       stream.outflow += water.let_in(Int(rain) * stream.leak.size, stream.route, buckets)
     }
 

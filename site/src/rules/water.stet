@@ -39,10 +39,18 @@ pub fn Water.in_bucket(self, spot: Spot) -> Pints { @in_buckets[spot] }
 pub fn Water.in_timber(self, timber: Timber) -> Pints { @in_timbers[Int(timber)] }
 pub fn Water.in_room(self, room: Room) -> Pints { @in_rooms[Int(room)] }
 
+// A pint that has been caught, dried or drained stays that way.
+pub spec fn Water.carries_on_from(self, earlier: Water) -> Bool {
+  @in_buckets.sum() + @carried_out >= earlier.in_buckets.sum() + earlier.carried_out
+    and @dried >= earlier.dried
+    and @drained >= earlier.drained
+}
+
 // Lets in an hour of one leak, and follows it until it's all accounted for. Returns how much of it
 // reached the end of its route.
 pub fn Water.let_in(edit self, pints: Pints, route: Route, buckets: [Spot]) -> Pints {
   claim @entered == old @entered + pints
+  claim @carries_on_from(old self)
   claim result <= pints
 
   // No timber gets wet unless it's on the route.
@@ -119,8 +127,10 @@ pub fn Water.dry_out(edit self, timber: Timber) {
 
 // Between storms the rooms are aired until they're dry, and each timber loses up to `pints`.
 pub fn Water.dry(edit self, pints: Pints) {
-  claim @entered == old @entered
+  claim @entered == old @entered and @carries_on_from(old self)
   claim every room: Room { @in_room(room) == 0 }
+  claim every timber: Timber { @in_timber(timber) == max(0, old @in_timber(timber) - pints) }
+  claim every spot: Spot { @in_bucket(spot) == old @in_bucket(spot) }
 
   @dried += @in_rooms.sum()
   @in_rooms = [0; room_count]

@@ -103,7 +103,7 @@ pub fn Work.carry_out(self, edit inn: Inn) {
   claim min(0, old inn.cash) <= inn.cash <= old inn.cash
 
   // No work takes water off the account, or empties a bucket.
-  claim inn.water.entered == old inn.water.entered
+  claim inn.water.entered == old inn.water.entered and inn.water.carries_on_from(old inn.water)
   claim every spot: Spot { inn.water.in_bucket(spot) == old inn.water.in_bucket(spot) }
 
   if @refusal(inn) is some(refusal) { fail refusal }
