@@ -69,6 +69,15 @@ pub fn pass(before: Inn, weather: Weather) -> Night {
     (receipt.refund > 0) == (result.after.water.in_room(receipt.booking.room) > 0)
   }
 
+  // That's exactly when their room got wet in some hour of this night.
+  claim result.storm.hours.size == weather.hourly.size
+  claim every receipt in result.receipts {
+    (receipt.refund > 0) == result.storm.wets(receipt.booking.room)
+  }
+
+  // Nobody is refunded for a night when nothing got in, however wet the last one was.
+  claim if result.after.water.entered == before.water.entered { result.accounts.refunds == 0 }
+
   // The till follows the receipts, and no storm can cost more than the rent that it brought.
   claim result.accounts.rent == result.receipts.sum(receipt => receipt.booking.paid)
   claim result.accounts.refunds == result.receipts.sum(receipt => receipt.refund)

@@ -44,6 +44,20 @@ test "nobody is refunded for the last season's water" {
   expect pass(Inn { ..wet, roof: Roof([]) }, steady()).accounts.refunds == 0
 }
 
+test "a room that's wet early in the night is refunded, though the rain then stops" {
+  night = pass(inn.inherit(1), Weather { ..steady(), hourly: [2, 0, 0, 0, 0, 0, 0, 0] })
+  refunded = night.receipts.filter(it => it.refund > 0)
+  expect refunded.map(it => (it.booking.room, it.pints, it.refund))
+    == [(:swan, 1, 7), (:otter, 1, 5), (:coot, 2, 4)]
+}
+
+test "a room that was soaked last season is dry under the same drip, once a bucket catches that" {
+  soaked = pass(inn.inherit(1), steady()).after
+  night = pass(Inn { ..soaked, buckets: [5], porters: 1 }, steady())
+  expect soaked.water.in_room(:otter) == 12
+  expect night.receipts.first_where(it => it.booking.room == :otter)?.refund == 0
+}
+
 test "a gale cracks worn slates on its own side, before the rain comes" {
   cracked = pass(inn.inherit(1), steady(gale: :east)).storm.streams.map(it => it.leak.hole)
   expect cracked == [:west_1, :west_5, :east_1, :east_4, :east_6]

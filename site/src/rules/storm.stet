@@ -19,6 +19,10 @@ pub data Hour { water: Water, streams: List<Stream>, emptied: List<Spot> }
 
 pub data Storm { streams: List<Stream>, hours: List<Hour> }
 
+pub spec fn Storm.wets(self, room: Room) -> Bool {
+  any hour in @hours { hour.water.in_room(room) > 0 }
+}
+
 pub spec fn runs_along(streams: [Stream], timber: Timber) -> Bool {
   any stream in streams { stream.route.timbers.has(timber) }
 }
@@ -39,6 +43,9 @@ pub fn blow(
   buckets: [Spot],
   porters: Size,
 ) -> Storm {
+  // No room begins the night with water from the last one.
+  proved require every room: Room { water.in_room(room) == 0 }
+
   claim have_same_courses(result.streams, old streams)
   claim every hour in result.hours { have_same_courses(hour.streams, old streams) }
 
@@ -56,6 +63,14 @@ pub fn blow(
   claim every room: Room {
     drips_over(old streams, room) or water.in_room(room) == old water.in_room(room)
   }
+
+  // No room holds more than has got in tonight.
+  claim every room: Room { water.in_room(room) <= water.entered - old water.entered }
+
+  // No room dries in the night, so it's wet at dawn exactly if it was wet at any time.
+  claim never uses Water.dry
+  claim result.hours.size == hourly.size
+  claim every room: Room { (water.in_room(room) > 0) == result.wets(room) }
 
   rounds = plan_rounds(water, streams, buckets, porters, hourly.size)
   var hours = List<Hour>()

@@ -28,6 +28,10 @@ pub type Water {
       + @dried
       + @drained
   claim every pints in @in_buckets { pints <= bucket_pints }
+  // A room that gets wet stays wet until it's aired.
+  claim every method except [dry] {
+    every room: Room { @in_room(room) >= old @in_room(room) }
+  }
 
 pub fn Water.new() -> Water { Water {} }
 
@@ -61,6 +65,10 @@ pub fn Water.let_in(edit self, pints: Pints, route: Route, buckets: [Spot]) -> P
   // No room gets wet unless it's under the drip.
   claim every room: Room {
     (route.outlet is :drip(spot) and room.is_under(spot)) or @in_room(room) == old @in_room(room)
+  }
+
+  claim every room: Room {
+    old @in_room(room) <= @in_room(room) <= old @in_room(room) + pints
   }
 
   @entered += pints
@@ -107,8 +115,17 @@ fn fall_through(edit levels: [Pints; room_count], stack: [Room], pints: Pints) -
     stack.has(other) or levels[Int(other)] == old levels[Int(other)]
   }
 
+  claim every i in 0..room_count { old levels[i] <= levels[i] <= old levels[i] + pints }
+
   var left = pints
-  for room in stack { left = fill(edit levels[Int(room)], room_pints, left) }
+  for room in stack {
+    invariant every i in 0..room_count {
+      old levels[i] <= levels[i] <= old levels[i] + pints - left
+    }
+
+    left = fill(edit levels[Int(room)], room_pints, left)
+  }
+
   left
 }
 
