@@ -57,6 +57,15 @@ pub fn pass(before: Inn, weather: Weather) -> Night {
     storm.drips_over(result.storm.streams, room) or result.after.water.in_room(room) == 0
   }
 
+  // Each room gets just what the model in levels.stet gives it.
+  claim result.after.water.levels().rooms == storm.rooms_at_dawn(
+    water_at_dusk(before),
+    storm.streams_of(weathered_roof(before, weather.gale).leaks(), before.woodwork.all_sagging()),
+    weather.hourly,
+    before.buckets,
+    before.porters,
+  )
+
   // The account carries on from the night before, and grows by just the rain that got in.
   claim result.after.water.carries_on_from(before.water)
   claim result.after.water.entered
@@ -86,7 +95,7 @@ pub fn pass(before: Inn, weather: Weather) -> Night {
 
   roof = weathered_roof(before, weather.gale)
   var after = before
-  after.water.dry(before.season().drying)
+  after.water = water_at_dusk(before)
   streams = storm.streams_of(roof.leaks(), before.woodwork.all_sagging())
   blown = storm.blow(edit after.water, streams, weather.hourly, before.buckets, before.porters)
   receipts = settle(before.bookings(), after.water)
@@ -106,6 +115,12 @@ pub fn forecast(inn: Inn) -> Night? {
   } else {
     none
   }
+}
+
+fn water_at_dusk(inn: Inn) -> Water {
+  var water = inn.water
+  water.dry(inn.season().drying)
+  water
 }
 
 // Slates wear faster when they face a gale, and when the rafter under them is rotting. The gales

@@ -38,5 +38,9 @@ pub fn place_of(spot: Spot) -> Text {
 
 // From the highest down.
 pub fn under(spot: Spot) -> List<Room> {
+  claim every room: Room { result.has(room) == room.is_under(spot) }
+  claim every i in 1..result.size { Int(result[i - 1].storey) <= Int(result[i].storey) }
+  claim never panics
+
   Room.all.filter(room => room.is_under(spot)).sorted_by(room => Int(room.storey))
 }

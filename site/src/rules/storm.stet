@@ -36,6 +36,17 @@ pub spec fn have_same_courses(a: [Stream], b: [Stream]) -> Bool {
   a.size == b.size and every i in 0..a.size { a[i].leak == b[i].leak and a[i].route == b[i].route }
 }
 
+pub spec fn rooms_at_dawn(
+  dusk: Water,
+  streams: [Stream],
+  hourly: [u8],
+  buckets: [Spot],
+  porters: Size,
+) -> [Int] {
+  rounds = plan_rounds(dusk, streams, buckets, porters, hourly.size)
+  dusk.levels().after_hours(streams, hourly, buckets, rounds).rooms
+}
+
 pub fn blow(
   edit water: Water,
   take streams: List<Stream>,
@@ -72,32 +83,46 @@ pub fn blow(
   claim result.hours.size == hourly.size
   claim every room: Room { (water.in_room(room) > 0) == result.wets(room) }
 
+  // The rooms end as the model says, and the porters' rounds don't depend on how hard it rains.
+  claim water.levels().rooms == rooms_at_dawn(old water, old streams, hourly, buckets, porters)
+
   rounds = plan_rounds(water, streams, buckets, porters, hourly.size)
   var hours = List<Hour>()
   spec sizes = streams.map(it => Int(it.leak.size))
   for hour, rain in hourly {
     invariant have_same_courses(streams, old streams)
     invariant water.entered == old water.entered + hourly[..hour].sum(it => Int(it)) * sizes.sum()
+    invariant water.levels()
+      == (old water.levels()).after_hours(old streams, hourly[..hour], buckets, rounds)
 
     spec earlier = water
     for done, edit stream in streams {
       invariant have_same_courses(streams, old streams)
       invariant water.entered == earlier.entered + Int(rain) * sizes[..done].sum()
+      invariant water.levels() == earlier.levels().after_leaks((old streams)[..done], rain, buckets)
 
       stream.outflow += water.let_in(Int(rain) * stream.leak.size, stream.route, buckets)
     }
 
     emptied = rounds[hour]
     hours.push(Hour { water, streams, emptied })
-    for spot in emptied { water.empty_bucket(spot) }
+    empty_each(edit water, emptied)
   }
 
   // Once the rain has stopped, one porter has time for them all.
-  if porters > 0 {
-    for spot in buckets { water.empty_bucket(spot) }
-  }
-
+  if porters > 0 { empty_each(edit water, buckets) }
   Storm { streams, hours }
+}
+
+fn empty_each(edit water: Water, spots: [Spot]) {
+  claim water.levels() == (old water.levels()).after_emptying(spots)
+  claim water.entered == old water.entered and water.carries_on_from(old water)
+
+  for done, spot in spots {
+    invariant water.levels() == (old water.levels()).after_emptying(spots[..done])
+
+    water.empty_bucket(spot)
+  }
 }
 
 // Each porter can empty one bucket in an hour. They go by how large its leaks are and how long it

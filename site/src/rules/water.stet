@@ -1,13 +1,14 @@
 // The account of every pint that has got in. Only this file can move water, and each move has to
 // keep the account in balance.
 import ./frame { Route, Spot, Timber, spot_count }
+import ./levels { Flow, Levels, along_timbers, through_rooms }
 import ./rooms { Room }
 
 pub type Pints = Int where it >= 0
 
 pub const bucket_pints = 16
-const timber_pints = 8
-const room_pints = 12
+pub const timber_pints = 8
+pub const room_pints = 12
 
 const timber_count = Timber.all.size
 const room_count = Room.all.size
@@ -43,6 +44,10 @@ pub fn Water.in_bucket(self, spot: Spot) -> Pints { @in_buckets[spot] }
 pub fn Water.in_timber(self, timber: Timber) -> Pints { @in_timbers[Int(timber)] }
 pub fn Water.in_room(self, room: Room) -> Pints { @in_rooms[Int(room)] }
 
+pub spec fn Water.levels(self) -> Levels {
+  Levels { buckets: @in_buckets, timbers: @in_timbers, rooms: @in_rooms }
+}
+
 // A pint that has been caught, dried or drained stays that way.
 pub spec fn Water.carries_on_from(self, earlier: Water) -> Bool {
   @in_buckets.sum() + @carried_out >= earlier.in_buckets.sum() + earlier.carried_out
@@ -56,6 +61,7 @@ pub fn Water.let_in(edit self, pints: Pints, route: Route, buckets: [Spot]) -> P
   claim @entered == old @entered + pints
   claim @carries_on_from(old self)
   claim result <= pints
+  claim @levels() == (old @levels()).after_leak(pints, route, buckets)
 
   // No timber gets wet unless it's on the route.
   claim every timber: Timber {
@@ -93,12 +99,15 @@ fn fill(edit level: Pints, limit: Int, pints: Pints) -> Pints {
 // Each timber soaks up a pint of what passes, until it's sodden.
 fn run_along(edit levels: [Pints; timber_count], timbers: [Timber], pints: Pints) -> Pints {
   claim levels.sum() + result == old levels.sum() + pints and result <= pints
+  claim along_timbers(old levels, timbers, pints) == Flow { levels, left: result }
   claim every other: Timber {
     timbers.has(other) or levels[Int(other)] == old levels[Int(other)]
   }
 
   var left = pints
-  for timber in timbers {
+  for done, timber in timbers {
+    invariant along_timbers(old levels, timbers[..done], pints) == Flow { levels, left }
+
     if left > 0 and levels[Int(timber)] < timber_pints {
       levels[Int(timber)] += 1
       left -= 1
@@ -111,6 +120,7 @@ fn run_along(edit levels: [Pints; timber_count], timbers: [Timber], pints: Pints
 // Each room soaks up all that it can, and the rest goes through its floor.
 fn fall_through(edit levels: [Pints; room_count], stack: [Room], pints: Pints) -> Pints {
   claim levels.sum() + result == old levels.sum() + pints
+  claim through_rooms(old levels, stack, pints) == Flow { levels, left: result }
   claim every other: Room {
     stack.has(other) or levels[Int(other)] == old levels[Int(other)]
   }
@@ -118,7 +128,8 @@ fn fall_through(edit levels: [Pints; room_count], stack: [Room], pints: Pints) -
   claim every i in 0..room_count { old levels[i] <= levels[i] <= old levels[i] + pints }
 
   var left = pints
-  for room in stack {
+  for done, room in stack {
+    invariant through_rooms(old levels, stack[..done], pints) == Flow { levels, left }
     invariant every i in 0..room_count {
       old levels[i] <= levels[i] <= old levels[i] + pints - left
     }
@@ -131,6 +142,7 @@ fn fall_through(edit levels: [Pints; room_count], stack: [Room], pints: Pints) -
 
 pub fn Water.empty_bucket(edit self, spot: Spot) {
   claim @caught() == old @caught() and @in_bucket(spot) == 0
+  claim @levels() == (old @levels()).after_emptying([spot])
 
   @carried_out += @in_buckets[spot]
   @in_buckets[spot] = 0
