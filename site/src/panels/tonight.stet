@@ -26,7 +26,7 @@ pub view Tonight(inn: Inn, forecast: Night?) {
 
 view Outlook(forecast: Night?) {
   if forecast is some(feared) {
-    wet = feared.receipts.filter(it => it.refund > 0).map(it => it.booking.room)
+    wet = feared.refunded_rooms()
     if wet.is_empty() {
       <p class="outlook alert success">"Every guest will stay dry."</p>
     } else {

@@ -20,8 +20,10 @@ pub type Receipt {
   claim (@refund > 0) == (@pints > 0)
   // It never exceeds what they paid, and nobody is charged more in the morning.
   claim 0 <= @refund <= @booking.paid
+  // A damp night costs the inn half of the rent, rounded up, and a soaking costs all of it.
+  claim if 0 < @pints < soaking_pints { @refund == @booking.paid.ceil_div(2) }
+  claim if @pints >= soaking_pints { @refund == @booking.paid }
 
-// A damp night costs the inn half of the rent, rounded up, and a soaking costs all of it.
 pub fn Booking.settle(self, pints: Pints) -> Receipt {
   claim result.booking == self and result.pints == pints
 

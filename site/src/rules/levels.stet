@@ -75,3 +75,102 @@ pub spec fn Levels.after_hours(
     @after_hours(streams, hourly[..hour], buckets, rounds).after_leaks(streams, rain, buckets)
   if hour < rounds.size { wetted.after_emptying(rounds[hour]) } else { wetted }
 }
+
+pub spec fn are_no_higher(low: [Int], high: [Int]) -> Bool {
+  low.size == high.size and every i in 0..low.size { low[i] <= high[i] }
+}
+
+pub spec fn Levels.is_no_wetter_than(self, other: Levels) -> Bool {
+  are_no_higher(@buckets, other.buckets)
+    and are_no_higher(@timbers, other.timbers)
+    and are_no_higher(@rooms, other.rooms)
+}
+
+// With the same leaks, buckets and rounds, lighter rain leaves nothing wetter.
+pub proof fn less_rain_is_no_wetter(
+  dusk: Levels,
+  streams: [Stream],
+  light: [u8],
+  heavy: [u8],
+  buckets: [Spot],
+  rounds: [List<Spot>],
+) {
+  require light.size == heavy.size and every hour in 0..light.size { light[hour] <= heavy[hour] }
+
+  claim dusk.after_hours(streams, light, buckets, rounds)
+    .is_no_wetter_than(dusk.after_hours(streams, heavy, buckets, rounds))
+
+  if light.size > 0 {
+    hour = light.size - 1
+    less_rain_is_no_wetter(dusk, streams, light[..hour], heavy[..hour], buckets, rounds)
+    drier = dusk.after_hours(streams, light[..hour], buckets, rounds)
+    wetter = dusk.after_hours(streams, heavy[..hour], buckets, rounds)
+    leaks_keep_order(drier, wetter, light[hour], heavy[hour], streams, buckets)
+  }
+}
+
+proof fn leaks_keep_order(
+  drier: Levels,
+  wetter: Levels,
+  light: u8,
+  heavy: u8,
+  streams: [Stream],
+  buckets: [Spot],
+) {
+  require drier.is_no_wetter_than(wetter) and light <= heavy
+
+  claim drier.after_leaks(streams, light, buckets)
+    .is_no_wetter_than(wetter.after_leaks(streams, heavy, buckets))
+
+  if streams.last() is some(stream) {
+    earlier = streams[..streams.size - 1]
+    leaks_keep_order(drier, wetter, light, heavy, earlier, buckets)
+    leak_keeps_order(
+      drier.after_leaks(earlier, light, buckets),
+      wetter.after_leaks(earlier, heavy, buckets),
+      Int(light) * stream.leak.size,
+      Int(heavy) * stream.leak.size,
+      stream.route,
+      buckets,
+    )
+  }
+}
+
+proof fn leak_keeps_order(
+  drier: Levels,
+  wetter: Levels,
+  less: Int,
+  more: Int,
+  route: Route,
+  buckets: [Spot],
+) {
+  require drier.is_no_wetter_than(wetter) and less <= more
+
+  claim drier.after_leak(less, route, buckets)
+    .is_no_wetter_than(wetter.after_leak(more, route, buckets))
+}
+
+proof fn flow_keeps_order(
+  low: [Int],
+  high: [Int],
+  less: Int,
+  more: Int,
+  stops: [Int],
+  gulp: Int,
+  limit: Int,
+) {
+  require are_no_higher(low, high) and less <= more
+
+  about flow_past(low, stops, gulp, limit, less), flow_past(high, stops, gulp, limit, more)
+
+  claim are_no_higher(
+    flow_past(low, stops, gulp, limit, less).levels,
+    flow_past(high, stops, gulp, limit, more).levels,
+  )
+  claim flow_past(low, stops, gulp, limit, less).left
+    <= flow_past(high, stops, gulp, limit, more).left
+
+  if stops.size > 0 {
+    flow_keeps_order(low, high, less, more, stops[..stops.size - 1], gulp, limit)
+  }
+}

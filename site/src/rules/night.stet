@@ -2,6 +2,7 @@
 import ./frame { Timber }
 import ./guests { Booking, Receipt }
 import ./inn { Inn }
+import ./levels
 import ./roof { Roof, Slate }
 import ./rooms { Room }
 import ./storm { Storm }
@@ -26,6 +27,10 @@ pub data Night {
 
 pub fn Night.wet_rooms(self) -> List<Room> {
   Room.all.filter(room => @after.water.in_room(room) > 0)
+}
+
+pub fn Night.refunded_rooms(self) -> List<Room> {
+  @receipts.filter(receipt => receipt.refund > 0).map(receipt => receipt.booking.room)
 }
 
 pub fn pass(before: Inn, weather: Weather) -> Night {
@@ -58,13 +63,14 @@ pub fn pass(before: Inn, weather: Weather) -> Night {
   }
 
   // Each room gets just what the model in levels.stet gives it.
-  claim result.after.water.levels().rooms == storm.rooms_at_dawn(
-    water_at_dusk(before),
-    storm.streams_of(weathered_roof(before, weather.gale).leaks(), before.woodwork.all_sagging()),
-    weather.hourly,
-    before.buckets,
-    before.porters,
-  )
+  spec dusk = water_at_dusk(before)
+  spec courses =
+    storm.streams_of(weathered_roof(before, weather.gale).leaks(), before.woodwork.all_sagging())
+  claim result.after.water.levels().rooms
+    == dusk.levels()
+      .after_hours(courses, weather.hourly, before.buckets, result.storm.rounds()).rooms
+  claim result.storm.rounds()
+    == storm.plan_rounds(dusk, courses, before.buckets, before.porters, weather.hourly.size)
 
   // The account carries on from the night before, and grows by just the rain that got in.
   claim result.after.water.carries_on_from(before.water)
@@ -76,6 +82,10 @@ pub fn pass(before: Inn, weather: Weather) -> Night {
   claim result.receipts.map(receipt => receipt.booking) == before.bookings()
   claim every receipt in result.receipts {
     (receipt.refund > 0) == (result.after.water.in_room(receipt.booking.room) > 0)
+  }
+
+  claim every receipt in result.receipts {
+    receipt.pints == result.after.water.in_room(receipt.booking.room)
   }
 
   // That's exactly when their room got wet in some hour of this night.
@@ -110,11 +120,55 @@ pub fn pass(before: Inn, weather: Weather) -> Night {
 
 // What a surveyor expects: the coming night, if it rains its hardest throughout.
 pub fn forecast(inn: Inn) -> Night? {
+  claim (result is not none) == (inn.survey_left > 0 and inn.ending() is none)
+
+  // It fears no harder rain than could really fall.
+  claim if result is some(feared) {
+    every pints in feared.weather.hourly { pints == inn.weather().rain.peak }
+  }
+
   if inn.is_surveyed() and inn.ending() is none {
     pass(inn, inn.weather().at_its_worst())
   } else {
     none
   }
+}
+
+// The night is never worse than its forecast, whatever state the inn is in.
+pub proof fn survey_keeps_its_promises(inn: Inn, feared: Night, real: Night) {
+  require forecast(inn) == feared and pass(inn, inn.weather()) == real
+
+  // A room that isn't marked "At risk" stays dry.
+  claim every room: Room {
+    feared.wet_rooms().has(room) or real.after.water.in_room(room) == 0
+  }
+
+  // "Every guest will stay dry", or else "Guests may get wet in" these rooms alone.
+  claim every receipt in real.receipts {
+    feared.refunded_rooms().has(receipt.booking.room) or receipt.pints == 0
+  }
+
+  // "For up to £N in refunds".
+  claim real.accounts.refunds <= feared.accounts.refunds
+
+  (weather, dusk) = (inn.weather(), water_at_dusk(inn))
+  streams = storm.streams_of(weathered_roof(inn, weather.gale).leaks(), inn.woodwork.all_sagging())
+  prove real.storm.rounds() == feared.storm.rounds()
+  levels.less_rain_is_no_wetter(
+    dusk.levels(),
+    streams,
+    weather.hourly,
+    weather.at_its_worst().hourly,
+    inn.buckets,
+    real.storm.rounds(),
+  )
+  prove every room: Room {
+    real.after.water.in_room(room) <= feared.after.water.in_room(room)
+  }
+
+  prove real.receipts.size == feared.receipts.size
+  prove every i in 0..real.receipts.size { real.receipts[i].booking == feared.receipts[i].booking }
+  prove every i in 0..real.receipts.size { real.receipts[i].refund <= feared.receipts[i].refund }
 }
 
 fn water_at_dusk(inn: Inn) -> Water {

@@ -23,6 +23,8 @@ pub spec fn Storm.wets(self, room: Room) -> Bool {
   any hour in @hours { hour.water.in_room(room) > 0 }
 }
 
+pub spec fn Storm.rounds(self) -> [List<Spot>] { @hours.map(hour => hour.emptied) }
+
 pub spec fn runs_along(streams: [Stream], timber: Timber) -> Bool {
   any stream in streams { stream.route.timbers.has(timber) }
 }
@@ -36,16 +38,26 @@ pub spec fn have_same_courses(a: [Stream], b: [Stream]) -> Bool {
   a.size == b.size and every i in 0..a.size { a[i].leak == b[i].leak and a[i].route == b[i].route }
 }
 
-pub spec fn rooms_at_dawn(
-  dusk: Water,
-  streams: [Stream],
-  hourly: [u8],
-  buckets: [Spot],
-  porters: Size,
-) -> [Int] {
-  rounds = plan_rounds(dusk, streams, buckets, porters, hourly.size)
-  dusk.levels().after_hours(streams, hourly, buckets, rounds).rooms
+// What a spell of rain may do, whether that's an hour or a whole night.
+spec fn is_after_rain(water: Water, earlier: Water, streams: [Stream]) -> Bool {
+  // It wets only the timbers on its routes, and the rooms under their drips.
+  keeps_to_routes = every timber: Timber {
+    runs_along(streams, timber) or water.in_timber(timber) == earlier.in_timber(timber)
+  }
+
+  keeps_to_drips = every room: Room {
+    drips_over(streams, room) or water.in_room(room) == earlier.in_room(room)
+  }
+
+  // No room dries, or gains more than has got in.
+  only_rises = every room: Room {
+    0 <= water.in_room(room) - earlier.in_room(room) <= water.entered - earlier.entered
+  }
+
+  keeps_to_routes and keeps_to_drips and only_rises and water.carries_on_from(earlier)
 }
+
+spec fn total_size(streams: [Stream]) -> Int { streams.sum(stream => Int(stream.leak.size)) }
 
 pub fn blow(
   edit water: Water,
@@ -59,51 +71,38 @@ pub fn blow(
 
   claim have_same_courses(result.streams, old streams)
   claim every hour in result.hours { have_same_courses(hour.streams, old streams) }
+  claim is_after_rain(water, old water, old streams)
 
-  // The account grows by just the rain that gets in, and nothing is taken off it.
-  claim water.entered
-    == old water.entered
-      + hourly.sum(rain => Int(rain)) * (old streams).sum(it => Int(it.leak.size))
-  claim water.carries_on_from(old water)
+  // The account grows by just the rain that gets in.
+  claim water.entered == old water.entered + hourly.sum(it => Int(it)) * total_size(old streams)
 
-  // All night, water wets only the timbers on its routes, and the rooms under their drips.
-  claim every timber: Timber {
-    runs_along(old streams, timber) or water.in_timber(timber) == old water.in_timber(timber)
-  }
-
-  claim every room: Room {
-    drips_over(old streams, room) or water.in_room(room) == old water.in_room(room)
-  }
-
-  // No room holds more than has got in tonight.
-  claim every room: Room { water.in_room(room) <= water.entered - old water.entered }
-
-  // No room dries in the night, so it's wet at dawn exactly if it was wet at any time.
+  // No room is aired in the night, so it's wet at dawn exactly if it was wet at any time.
   claim never uses Water.dry
   claim result.hours.size == hourly.size
   claim every room: Room { (water.in_room(room) > 0) == result.wets(room) }
 
   // The rooms end as the model says, and the porters' rounds don't depend on how hard it rains.
-  claim water.levels().rooms == rooms_at_dawn(old water, old streams, hourly, buckets, porters)
+  claim water.levels().rooms
+    == (old water.levels()).after_hours(old streams, hourly, buckets, result.rounds()).rooms
+  claim result.rounds() == plan_rounds(old water, old streams, buckets, porters, hourly.size)
 
   rounds = plan_rounds(water, streams, buckets, porters, hourly.size)
   var hours = List<Hour>()
-  spec sizes = streams.map(it => Int(it.leak.size))
   for hour, rain in hourly {
     invariant have_same_courses(streams, old streams)
-    invariant water.entered == old water.entered + hourly[..hour].sum(it => Int(it)) * sizes.sum()
-    invariant water.levels()
-      == (old water.levels()).after_hours(old streams, hourly[..hour], buckets, rounds)
-
-    spec earlier = water
-    for done, edit stream in streams {
-      invariant have_same_courses(streams, old streams)
-      invariant water.entered == earlier.entered + Int(rain) * sizes[..done].sum()
-      invariant water.levels() == earlier.levels().after_leaks((old streams)[..done], rain, buckets)
-
-      stream.outflow += water.let_in(Int(rain) * stream.leak.size, stream.route, buckets)
+    invariant every past in hours { have_same_courses(past.streams, old streams) }
+    invariant is_after_rain(water, old water, old streams)
+    invariant water.entered
+      == old water.entered + hourly[..hour].sum(it => Int(it)) * total_size(old streams)
+    invariant every room: Room {
+      (water.in_room(room) > 0) == any past in hours { past.water.in_room(room) > 0 }
     }
 
+    invariant water.levels()
+      == (old water.levels()).after_hours(old streams, hourly[..hour], buckets, rounds)
+    invariant hours.map(past => past.emptied) == rounds[..hour]
+
+    rain_for_an_hour(edit water, edit streams, rain, buckets, proof_only(old streams))
     emptied = rounds[hour]
     hours.push(Hour { water, streams, emptied })
     empty_each(edit water, emptied)
@@ -114,9 +113,36 @@ pub fn blow(
   Storm { streams, hours }
 }
 
+// `courses` is the streams as they were at dusk, before anything had flowed.
+fn rain_for_an_hour(
+  edit water: Water,
+  edit streams: List<Stream>,
+  rain: u8,
+  buckets: [Spot],
+  courses: ProofOnly<List<Stream>>,
+) {
+  proved require have_same_courses(streams, courses)
+
+  claim have_same_courses(streams, courses)
+  claim is_after_rain(water, old water, courses)
+  claim water.entered == old water.entered + Int(rain) * total_size(courses)
+  claim water.levels() == (old water.levels()).after_leaks(courses, rain, buckets)
+
+  for done, edit stream in streams {
+    invariant have_same_courses(streams, courses)
+    invariant is_after_rain(water, old water, courses)
+    invariant water.entered == old water.entered + Int(rain) * total_size(courses[..done])
+    invariant water.levels() == (old water.levels()).after_leaks(courses[..done], rain, buckets)
+
+    stream.outflow += water.let_in(Int(rain) * stream.leak.size, stream.route, buckets)
+  }
+}
+
 fn empty_each(edit water: Water, spots: [Spot]) {
   claim water.levels() == (old water.levels()).after_emptying(spots)
   claim water.entered == old water.entered and water.carries_on_from(old water)
+  claim every timber: Timber { water.in_timber(timber) == old water.in_timber(timber) }
+  claim every room: Room { water.in_room(room) == old water.in_room(room) }
 
   for done, spot in spots {
     invariant water.levels() == (old water.levels()).after_emptying(spots[..done])
@@ -128,13 +154,15 @@ fn empty_each(edit water: Water, spots: [Spot]) {
 // Each porter can empty one bucket in an hour. They go by how large its leaks are and how long it
 // has waited, and not by how hard it rains. Otherwise lighter rain could change their rounds, and
 // wet a room that the survey's worst case had left dry.
-fn plan_rounds(
+pub fn plan_rounds(
   water: Water,
   streams: [Stream],
   buckets: [Spot],
   porters: Size,
   hours: Size,
 ) -> List<List<Spot>> {
+  claim result.size == hours
+
   var urgency = List.filled_by(frame.spot_count, spot => Int(water.in_bucket(spot)))
   var rounds = List<List<Spot>>()
   for _ in 0..hours {

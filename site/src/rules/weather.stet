@@ -33,6 +33,9 @@ pub data Weather { rain: Rain, gale: Side?, hourly: List<u8> }
 
 // The same seed always brings the same ten years, and the later ones are wetter.
 pub fn on_turn(seed: Int, turn: Turn) -> Weather {
+  claim result.hourly.size == hours_a_night
+  claim every pints in result.hourly { pints <= result.rain.peak }
+
   var rng = random.stream(seed, turn)
   season = season_of(turn)
   rain = Rain.all[min(3, (season.wetness + turn / 8 + rng.below(8)) / 4)]
