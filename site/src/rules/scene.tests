@@ -1,4 +1,5 @@
 import ./rot { Woodwork }
+import ./samples
 
 fn surveyed(roof: Roof) -> Scene {
   today = Inn { seed: 1, roof, woodwork: Woodwork([]) }
@@ -21,5 +22,35 @@ test "a bucket can be set under every drip" (rotting: List<(frame.Timber, rot.Ro
   scene = by_day(today, night.forecast(today))
   for stream in scene.streams {
     if stream.route.outlet is :drip(spot) { expect scene.bucket_spots().has(spot) }
+  }
+}
+
+test "by day, a survey shows the very routes that the night then shows" (seed: Int) {
+  today = samples.inn_from(seed)
+  planned = by_day(today, night.forecast(today))
+  passed = night.pass(today, today.weather())
+  for shown in List.filled_by(8, hour => at_hour(passed, hour)) + [at_dawn(passed)] {
+    expect shown.streams.map(it => (it.leak, it.route))
+      == planned.streams.map(it => (it.leak, it.route))
+    expect shown.diversions == planned.diversions
+    expect shown.inn.woodwork == today.woodwork
+    for i, room in shown.rooms { expect room.pints == 0 or planned.rooms[i].is_at_risk }
+  }
+
+  for stream in planned.streams {
+    expect stream.route.timbers.all(timber => today.timbers().has(timber))
+    if stream.route.outlet is :drip(spot) { expect planned.bucket_spots().has(spot) }
+  }
+}
+
+test "a patch's runoff ends where its leak begins, or at the gutter if there's no leak" (
+  seed: Int,
+) {
+  today = samples.inn_from(seed)
+  shown = at_hour(night.pass(today, today.weather()), 0)
+  expect shown.diversions.map(it => it.patched) == Slate.all.filter(it => today.roof.is_patched(it))
+  for diversion in shown.diversions {
+    stream = shown.streams.first_where(it => it.leak.hole == diversion.patched)
+    expect diversion.entry == stream.map(it => it.leak.entry)
   }
 }
