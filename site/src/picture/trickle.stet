@@ -1,5 +1,5 @@
 // One leak's water, from the slates to the loft floor or the gutter.
-import ../rules/frame { Timber }
+import ../rules/frame { Spot, Timber }
 import ../rules/roof { Slate }
 import ../rules/storm { Stream }
 import ./layout
@@ -30,27 +30,35 @@ fn course(stream: Stream) -> Text {
   "{path}L{end} {height_at(last, end)}"
 }
 
+fn drip(stream: Stream, spot: Spot) -> Text {
+  x = frame.middle_of(spot)
+  "M{x} {height_at(stream.route.last(), x)}V{layout.loft_floor(spot)}"
+}
+
 pub view Trickle(stream: Stream, is_running: Bool) {
   <g class="trickle" class.running={is_running} stroke-width={2 + stream.leak.size}>
     <path class="course" d={course(stream)}/>
     <path class="glint" d={course(stream)}/>
     if stream.outflow > 0 and stream.route.outlet is :drip(spot) {
-      x = frame.middle_of(spot)
-      <path class="drip" d="M{x} {height_at(stream.route.last(), x)}V{layout.loft_floor(spot)}"/>
+      <path class="drip" d={drip(stream, spot)}/>
     }
   </g>
 }
 
 // The water that a patch turns away, on its way down the outside of the roof.
 pub view Runoff(hole: Slate, entry: Slate?, is_running: Bool) {
-  (x, y) = middle(hole.rafter)
-  (end_x, end_y) = if entry is some(slate) { middle(slate.rafter) } else { eaves_below(hole) }
-  path = "M{x} {y - slate_height}L{end_x} {end_y - slate_height}V{end_y}"
+  path = runoff(hole, entry)
 
   <g class="trickle" class.running={is_running} stroke-width="4">
     <path class="runoff" d={path}/>
     <path class="glint" d={path}/>
   </g>
+}
+
+fn runoff(hole: Slate, entry: Slate?) -> Text {
+  (x, y) = middle(hole.rafter)
+  (end_x, end_y) = if entry is some(slate) { middle(slate.rafter) } else { eaves_below(hole) }
+  "M{x} {y - slate_height}L{end_x} {end_y - slate_height}V{end_y}"
 }
 
 fn eaves_below(slate: Slate) -> (Int, Int) {

@@ -1,0 +1,73 @@
+import ../rules/roof { Leak, Roof }
+import ../rules/rooms
+import ./paths { Corner, corners_of }
+
+fn top_of(timber: Timber) -> Corner { Corner { x: timber.top.x, y: timber.top.y } }
+fn foot_of(timber: Timber) -> Corner { Corner { x: timber.foot.x, y: timber.foot.y } }
+
+fn is_halfway_down(corner: Corner, timber: Timber) -> Bool {
+  corner.x - timber.top.x == timber.foot.x - corner.x
+    and corner.lies_on(top_of(timber), foot_of(timber))
+}
+
+fn under_the_slates(corner: Corner) -> Corner { Corner { ..corner, y: corner.y + 28 } }
+
+// A route stops at the first timber that sags, so more sags make no routes but these.
+fn every_stream() -> List<Stream> {
+  leaks = Slate.all.map(slate => Leak { hole: slate, entry: slate, size: 1 })
+  storm.streams_of(leaks, []) + Timber.all.flat_map(timber => storm.streams_of(leaks, [timber]))
+}
+
+test "every route is drawn in through the slates, and down each of its timbers to its outlet" {
+  for stream in every_stream() {
+    (timbers, last) = (stream.route.timbers, stream.route.last())
+    corners = corners_of(course(stream))
+    end = corners[corners.size - 1]
+    expect corners[1] == under_the_slates(corners[0])
+    expect is_halfway_down(corners[1], stream.leak.entry.rafter)
+    expect corners[2..corners.size - 1] == timbers[..timbers.size - 1].map(foot_of)
+    expect end.lies_on(top_of(last), foot_of(last))
+    for i in 1..corners.size { expect corners[i].y >= corners[i - 1].y }
+    match stream.route.outlet {
+      :gutter => expect end == foot_of(last)
+      :drip(spot) => expect end.x == 70 * spot + 35
+    }
+  }
+}
+
+test "every drip falls straight from the end of its course to the ceiling of the room below" {
+  for stream in every_stream() {
+    :drip(spot) = stream.route.outlet else continue
+    [start, end] = corners_of(drip(stream, spot)) else panic("a drip is one line")
+    expect corners_of(course(stream)).last() == start
+    expect end.x == start.x and end.y > start.y
+    below = rooms.under(spot)
+    expect end.y + layout.floor_thickness == layout.ceiling_of(below[0].storey)
+    for room in below {
+      expect 0 < end.x - room.bay * layout.room_width < layout.room_width
+    }
+  }
+}
+
+// Each slope from the top down, and the middle of the gutter that house.stet draws below it.
+const slopes: List<(List<Slate>, Corner)> = [
+  ([:west_1, :west_2, :west_3, :west_4, :west_5, :west_6], Corner { x: 126, y: 343 }),
+  ([:east_1, :east_2, :east_3, :east_4, :east_5, :east_6], Corner { x: 994, y: 343 }),
+  ([:west_wing_1, :west_wing_2], Corner { x: -14, y: 449 }),
+  ([:east_wing_1, :east_wing_2], Corner { x: 1134, y: 449 }),
+]
+
+expect slopes.flat_map(slope => slope.0) == Slate.all
+
+test "every patch's runoff is drawn over the slates, to any that are below it or to the gutter" {
+  for (slates, gutter) in slopes {
+    for at, patched in slates {
+      for entry in slates[at + 1..].map(slate => some(slate)) + [none] {
+        [start, brink, end] = corners_of(runoff(patched, entry)) else panic("it runs, then drops")
+        expect is_halfway_down(under_the_slates(start), patched.rafter)
+        expect end == under_the_slates(brink)
+        expect if entry is some(slate) { is_halfway_down(end, slate.rafter) } else { end == gutter }
+      }
+    }
+  }
+}
