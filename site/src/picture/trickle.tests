@@ -1,5 +1,9 @@
-import ../rules/roof { Leak, Roof }
+import test_tabs { BrowserTab, css }
+import ../rules/night { Night }
+import ../rules/players
+import ../rules/roof { Leak }
 import ../rules/rooms
+import ../visit
 import ./paths { Corner, corners_of }
 
 fn top_of(timber: Timber) -> Corner { Corner { x: timber.top.x, y: timber.top.y } }
@@ -69,5 +73,73 @@ test "every patch's runoff is drawn over the slates, to any that are below it or
         expect if entry is some(slate) { is_halfway_down(end, slate.rafter) } else { end == gutter }
       }
     }
+  }
+}
+
+fn expect_paths(tab: BrowserTab, selector: Str, expected: [Text]) {
+  expect tab.count(css(selector)) == expected.size
+  for path in expected {
+    expect tab.count(css("{selector}[d='{path}']")) == expected.count(other => other == path)
+  }
+}
+
+fn expect_water(tab: BrowserTab, shown: Night, streams: [Stream]) {
+  courses = streams.map(course)
+  patched = Slate.all.filter(slate => shown.roof.is_patched(slate))
+  runoffs = patched.map(slate => runoff(slate, shown.roof.entry_for(slate)))
+  drips = streams.filter_map(it => if it.outflow > 0 and it.route.outlet is :drip(spot) {
+    some(drip(it, spot))
+  } else {
+    none
+  })
+
+  expect_paths(tab, ".course", courses)
+  expect_paths(tab, ".runoff", runoffs)
+  expect_paths(tab, ".glint", courses + runoffs)
+  expect_paths(tab, ".drip", drips)
+}
+
+test "the page draws those paths and no others, by day, in the night and at dawn" with test_tabs {
+  diary = players.bodged_games()[each(0, 1)]
+  inn = diary.replay().inn
+  tab = visit.resume(diary)
+  expect_paths(
+    tab,
+    ".beam .wood",
+    inn.timbers().map(it => "M{it.top.x} {it.top.y}L{it.foot.x} {it.foot.y}"),
+  )
+  feared = night.forecast(inn) else panic("the bodger keeps a survey")
+  expect_water(tab, feared, feared.storm.streams)
+
+  real = night.pass(inn, inn.weather())
+  tab.click("Open for the night")
+  expect_water(tab, real, real.storm.hours[0].streams)
+  tab.click("Skip to morning")
+  expect_water(tab, real, real.storm.streams)
+}
+
+test "the slates, buckets and bedrooms are drawn where that water meets them" with test_tabs {
+  diary = players.bodged_games()[each(0, 1)]
+  inn = diary.replay().inn
+  tab = visit.resume(diary)
+  for slate in inn.slates() {
+    // Slates are drawn from 0 to 70, and this has to take those to the two ends of their rafter.
+    (top, foot) = (top_of(slate.rafter), foot_of(slate.rafter))
+    expect tab.attribute(css("[aria-label='{slate.label}'] .slates"), "transform")
+      == "matrix({(foot.x - top.x) / 70} {F64(foot.y - top.y) / 70.0} 0 1 {top.x} {top.y})"
+    expect (tab.count(css("[aria-label='{slate.label}'] .patch")) == 1)
+      == inn.roof.is_patched(slate)
+  }
+
+  for stream in storm.streams_of(inn.roof.leaks(), inn.woodwork.all_sagging()) {
+    :drip(spot) = stream.route.outlet else continue
+    splash = corners_of(drip(stream, spot))[1]
+    expect tab.attribute(css("[aria-label='Bucket {rooms.place_of(spot)}'] g"), "transform")
+      == "translate({splash.x} {splash.y})"
+  }
+
+  for room in inn.rooms() {
+    expect tab.attribute(css("[aria-label='{room.label}'] .bedroom"), "transform")
+      == "translate({140 * room.bay} {408 + 104 * Int(room.storey)})"
   }
 }

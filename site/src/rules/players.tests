@@ -1,7 +1,9 @@
 // Innkeepers with simple habits, who play whole games to show that its choices matter.
+import ./frame { Part }
 import ./game { Diary, Game }
 import ./inn
 import ./night
+import ./roof { Slate }
 import ./works { Work }
 
 // Each does all that the one before does, and more.
@@ -20,11 +22,47 @@ pub fn play(habit: Habit, seed: Int, seasons: Int = 40) -> Diary {
     if habit is :mender | :builder { player.mend() }
     if habit == :builder { player.improve() }
     if habit != :idler { player.choose_porters() }
-    _ = player.game.play(:open_doors)
-    player.diary.moves.push(:open_doors)
+    player.open_doors()
   }
 
   player.diary
+}
+
+// Late games that have, between them, all the kinds of leak that the test below lists.
+pub fn bodged_games() -> List<Diary> { [build_then_bodge(19, 37), build_then_bodge(31, 35)] }
+
+// If a change to the rules fails this, choose other seeds above.
+test "the bodged games have leaking wings, sags, and water and patches that reach the gutter" {
+  nights = bodged_games().filter_map(diary => night.forecast(diary.replay().inn))
+  streams = nights.flat_map(it => it.storm.streams)
+  for part in Part.all { expect streams.any(it => it.leak.entry.rafter.part == part) }
+  expect streams.any(it => it.route.outlet == :gutter)
+  expect streams.any(it => it.route.last().outlet(false) != it.route.outlet)
+  expect streams.any(it => it.leak.entry != it.leak.hole)
+  expect nights.any(
+    it => Slate.all.any(slate => it.roof.is_patched(slate) and it.roof.entry_for(slate) is none)
+  )
+}
+
+// A builder who loses heart after six years, and from then on only sets buckets and tars holes.
+fn build_then_bodge(seed: Int, seasons: Int) -> Diary {
+  diary = play(:builder, seed, seasons: 24)
+  var player = Player { game: diary.replay(), diary }
+  while player.game.inn.ending() is none and player.game.inn.turn < seasons {
+    player.open_doors()
+    player.order(:inspect)
+    for slate in player.game.inn.slates() {
+      if not player.game.inn.roof.is_patched(slate) { player.order(:patch(slate)) }
+    }
+
+    player.set_buckets()
+  }
+
+  player.diary
+}
+
+fn Player.open_doors(edit self) {
+  if @game.play(:open_doors) { @diary.moves.push(:open_doors) }
 }
 
 fn Player.set_buckets(edit self) {

@@ -1,0 +1,35 @@
+import test_tabs { css }
+import ../rules/players
+import ../visit { resume, skip_night }
+
+with test_tabs
+
+test "the outlook names the worst that can happen, and the morning is no worse" {
+  diary = players.bodged_games()[each(0, 1)]
+  today = diary.replay().inn
+  var hardest = today.weather()
+  hardest.hourly.fill(hardest.rain.peak)
+  worst = night.pass(today, hardest).receipts.filter(receipt => receipt.pints > 0)
+  (named, most) = (worst.map(it => it.booking.room), worst.sum(it => it.refund))
+
+  tab = resume(diary)
+  expect tab.texts(css(".outlook"))
+    == ["Guests may get wet in {listed(named)}, for up to £{most} in refunds."]
+  at_risk = tab.texts(css(".at-risk .name"))
+  skip_night(tab)
+  wet = tab.texts(css(".wet .name"))
+  expect not wet.is_empty() and wet.all(room => at_risk.has(room))
+  expect tab.texts(css(".sums dd"))[1].strip_prefix("−£")?.to_int() is some(paid) and paid <= most
+}
+
+test "a leak over empty rooms is no threat to the guests" {
+  tab = test_tabs.open_tab("/")
+  for room in tab.texts(css(".at-risk .name")) {
+    tab.press_in(room, "enter")
+    tab.click("Shut the room")
+  }
+
+  expect tab.texts(css(".outlook")) == ["Every guest will stay dry."]
+  skip_night(tab)
+  expect tab.is_visible("No complaints") and tab.count(css(".bedroom.wet")) > 0
+}
