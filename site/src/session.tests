@@ -37,6 +37,20 @@ test "the water account on the page balances in every hour" {
   }
 }
 
+test "the water account on the page carries on into the second night" {
+  tab = open_tab("/")
+  skip_night(tab)
+  expect tab.texts(css(".gauge li")) == ["0 caught", "126 soaked up", "0 dried", "0 drained away"]
+  tab.click("On to summer")
+  skip_night(tab)
+
+  // The rooms lose all 49 of their pints. Summer takes 6 from each of the ten wet timbers.
+  entered = 126 + 7 * weather.on_turn(1871, 1).hourly.sum(it => Int(it))
+  expect tab.texts(css(".gauge strong")) == ["{entered} pints have got in"]
+  fates = tab.texts(css(".gauge li")).filter_map(text => text.cut(' ').0.to_int())
+  expect fates[2] == 109 and fates.sum() == entered
+}
+
 test "a night that was skipped doesn't come back" {
   tab = open_tab("/")
   skip_night(tab)

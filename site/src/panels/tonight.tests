@@ -1,4 +1,5 @@
-import test_tabs { css }
+import test_tabs { css, open_tab }
+import ../rules/game { Diary }
 import ../rules/players
 import ../visit { resume, skip_night }
 
@@ -23,7 +24,7 @@ test "the outlook names the worst that can happen, and the morning is no worse" 
 }
 
 test "a leak over empty rooms is no threat to the guests" {
-  tab = test_tabs.open_tab("/")
+  tab = open_tab("/")
   for room in tab.texts(css(".at-risk .name")) {
     tab.press_in(room, "enter")
     tab.click("Shut the room")
@@ -32,4 +33,11 @@ test "a leak over empty rooms is no threat to the guests" {
   expect tab.texts(css(".outlook")) == ["Every guest will stay dry."]
   skip_night(tab)
   expect tab.is_visible("No complaints") and tab.count(css(".bedroom.wet")) > 0
+}
+
+test "the sum counts half of the rent for a room that can only get damp" {
+  // At worst, 8 pints overflow Swan's bucket and 8 more miss it. Swan holds 12, and Perch gets 4.
+  tab = resume(Diary { seed: 1871, moves: [:order(:place_bucket(10)), :order(:shut(:coot))] })
+  expect tab.texts(css(".outlook"))
+    == ["Guests may get wet in Swan, Otter and Perch, for up to £27 in refunds."]
 }

@@ -1,10 +1,12 @@
 import test_tabs { BrowserTab, css }
+import ../rules/game { Diary }
 import ../rules/night { Night }
 import ../rules/players
 import ../rules/roof { Leak }
 import ../rules/rooms
 import ../visit
 import ./paths { Corner, corners_of }
+import ../rules/weather
 
 fn top_of(timber: Timber) -> Corner { Corner { x: timber.top.x, y: timber.top.y } }
 fn foot_of(timber: Timber) -> Corner { Corner { x: timber.foot.x, y: timber.foot.y } }
@@ -142,4 +144,15 @@ test "the slates, buckets and bedrooms are drawn where that water meets them" wi
     expect tab.attribute(css("[aria-label='{room.label}'] .bedroom"), "transform")
       == "translate({140 * room.bay} {408 + 104 * Int(room.storey)})"
   }
+}
+
+test "no drip is drawn while the timbers still soak up all of a leak" with test_tabs {
+  // The first hour has 1 pint of rain, so no leak brings more than 2, and each timber takes 1.
+  seed = List.filled_by(50, it => it).first_where(it => weather.on_turn(it, 0).hourly[0] == 1)
+    else panic("some night starts lightly")
+  tab = visit.resume(Diary { seed })
+  expect tab.count(css(".beam.damp")) == 0
+  tab.click("Open for the night")
+  expect (tab.count(css(".course")), tab.count(css(".drip"))) == (4, 0)
+  expect tab.count(css(".beam.damp")) == 7
 }

@@ -39,3 +39,10 @@ test "the gutters are at the four eaves, and nowhere else" {
   feet = Timber.all.filter(timber => timber.outlet(false) == :gutter).map(timber => timber.foot.x)
   expect feet.sorted() == [0, 140, 980, 1120]
 }
+
+test "a sagging timber drips on the spot under its middle, or the east one if that's between two" {
+  for timber in Timber.all {
+    middle = (Int(timber.top.x) + timber.foot.x) / 2
+    expect timber.outlet(true) is some(:drip(spot)) and 70 * spot <= middle < 70 * spot + 70
+  }
+}

@@ -51,3 +51,6 @@ test "a patch at the eaves sends its water to the gutter, and not to the wing or
 test "each run of slates lies on the rafter of the same name" {
   for slate in Slate.all { expect slate.rafter.name == slate.name }
 }
+
+expect [24, 25, 74, 75, 94, 95].map(wear => condition_at(wear))
+  == [:tight, :worn, :cracked, :broken, :broken, :gone]

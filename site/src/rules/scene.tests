@@ -33,10 +33,11 @@ test "by day, a survey shows the very routes that the night then shows" (seed: I
     expect shown.streams.map(it => (it.leak, it.route))
       == planned.streams.map(it => (it.leak, it.route))
     expect shown.diversions == planned.diversions
-    expect shown.inn.woodwork == today.woodwork
+    expect shown.inn.woodwork == today.woodwork and shown.inn.roof == passed.roof
     for i, room in shown.rooms { expect room.pints == 0 or planned.rooms[i].is_at_risk }
   }
 
+  expect at_dawn(passed).inn.water == passed.after.water
   for stream in planned.streams {
     expect stream.route.timbers.all(timber => today.timbers().has(timber))
     if stream.route.outlet is :drip(spot) { expect planned.bucket_spots().has(spot) }

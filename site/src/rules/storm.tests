@@ -28,3 +28,20 @@ test "a third bucket is too many for one porter, but not for two" {
   _ = blow(edit water, broken([:west_1, :west_2, :east_1]), downpour, [5, 8, 10], porters)
   expect (water.caught() == 168) == (porters == 2)
 }
+
+test "a porter goes first to a bucket that was left part full" {
+  var water = Water()
+  _ = water.let_in(13, frame.route_from(:west_1, []), [10])
+  storm = blow(edit water, broken([:west_1, :west_2]), [1, 1], [8, 10], 1)
+  expect storm.hours.flat_map(hour => hour.emptied) == [10, 8]
+}
+
+test "a porter goes most often to the worst leak" {
+  leaks = [
+    Leak { hole: :west_1, entry: :west_1, size: 3 },
+    Leak { hole: :west_2, entry: :west_2, size: 1 },
+  ]
+  var water = Water()
+  storm = blow(edit water, streams_of(leaks, []), downpour, [8, 10], 1)
+  expect storm.hours.flat_map(hour => hour.emptied) == [10, 10, 8, 10, 10, 8, 10, 10]
+}

@@ -61,7 +61,10 @@ pub fn Water.let_in(edit self, pints: Pints, route: Route, buckets: [Spot]) -> P
   claim @entered == old @entered + pints
   claim @carries_on_from(old self)
   claim result <= pints
+
+  // Whatever the timbers, the bucket and the rooms don't take drains away.
   claim @levels() == (old @levels()).after_leak(pints, route, buckets)
+  claim @dried == old @dried and @carried_out == old @carried_out
 
   // No timber gets wet unless it's on the route.
   claim every timber: Timber {
@@ -143,6 +146,7 @@ fn fall_through(edit levels: [Pints; room_count], stack: [Room], pints: Pints) -
 pub fn Water.empty_bucket(edit self, spot: Spot) {
   claim @caught() == old @caught() and @in_bucket(spot) == 0
   claim @levels() == (old @levels()).after_emptying([spot])
+  claim @dried == old @dried and @drained == old @drained
 
   @carried_out += @in_buckets[spot]
   @in_buckets[spot] = 0
@@ -150,6 +154,8 @@ pub fn Water.empty_bucket(edit self, spot: Spot) {
 
 // A timber that's been taken down dries on the woodpile.
 pub fn Water.dry_out(edit self, timber: Timber) {
+  claim @in_timber(timber) == 0 and @caught() == old @caught() and @drained == old @drained
+
   @dried += @in_timbers[Int(timber)]
   @in_timbers[Int(timber)] = 0
 }
@@ -157,6 +163,7 @@ pub fn Water.dry_out(edit self, timber: Timber) {
 // Between storms the rooms are aired until they're dry, and each timber loses up to `pints`.
 pub fn Water.dry(edit self, pints: Pints) {
   claim @entered == old @entered and @carries_on_from(old self)
+  claim @caught() == old @caught() and @drained == old @drained
   claim every room: Room { @in_room(room) == 0 }
   claim every timber: Timber { @in_timber(timber) == max(0, old @in_timber(timber) - pints) }
   claim every spot: Spot { @in_bucket(spot) == old @in_bucket(spot) }
