@@ -12,6 +12,16 @@ test "both rooms under a timber that has rotted through are unsafe" {
   expect inn.rooms().filter(room => inn.is_unsafe(room)) == [:suite, :trout]
 }
 
+test "a wing's rooms are unsafe when one of its own timbers has rotted through" {
+  inn = Inn {
+    ..inherit(1),
+    parts: [:house, :east_wing],
+    woodwork: Woodwork([(:east_wing_knee, 100)]),
+  }
+
+  expect inn.rooms().filter(room => inn.is_unsafe(room)) == [:alder, :rush]
+}
+
 test "the game ends after forty seasons, or when the overdraft is passed" {
   expect Inn { ..inherit(1), cash: -100, turn: 39 }.ending() is none
   expect Inn { ..inherit(1), cash: -100, turn: 40 }.ending() == :survived

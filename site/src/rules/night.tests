@@ -31,13 +31,15 @@ test "a wing's roof wears out too, and leaks on the wing's own guests" {
     roof: Roof([(:west_wing_1, 59), (:east_wing_2, 80)]),
     woodwork: Woodwork([(:east_wing_2, 60)]),
     parts: [:house, :west_wing, :east_wing],
+    furnished: [:willow, :iris],
   }
 
   // Each hour, two timbers take 2 of the crack's 4 pints, and the sagging rafter 1 of the
   // break's 8.
   refunded = pass(winged, steady()).receipts.filter(it => it.refund > 0)
   expect refunded.map(it => (it.booking.room, it.pints, it.refund))
-    == [(:willow, 6, 12), (:alder, 12, 12), (:rush, 9, 11)]
+    == [(:willow, 6, 16), (:alder, 12, 12), (:rush, 9, 11)]
+  expect pass(winged, steady()).after.furnished == [:iris]
 }
 
 test "nobody is refunded for the last season's water" {

@@ -39,6 +39,7 @@ pub fn price_to_replace(rot: Rot) -> Int { 10 + rot / 5 + rot * rot / 200 }
 
 fn Woodwork.growth(self, timber: Timber, water: Water) -> Int {
   claim result >= 0
+  claim if water.in_timber(timber) > 0 or @rot_in(timber) >= rooted { result > 0 }
 
   from_damp = water.in_timber(timber).ceil_div(2)
   from_itself = if @rot_in(timber) >= rooted { 1 } else { 0 }
@@ -49,6 +50,13 @@ fn Woodwork.growth(self, timber: Timber, water: Water) -> Int {
 pub fn Woodwork.after_season(self, water: Water) -> Woodwork {
   // Rot never heals.
   claim every timber: Timber { result.rot_in(timber) >= @rot_in(timber) }
+
+  // Any timber that's wet, or where rot has taken root, gets worse until it has rotted through.
+  claim every timber: Timber {
+    if (water.in_timber(timber) > 0 or @rot_in(timber) >= rooted) and @rot_in(timber) < rotten {
+      result.rot_in(timber) > @rot_in(timber)
+    }
+  }
 
   var later = self
   for timber in Timber.all {

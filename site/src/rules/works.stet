@@ -106,6 +106,17 @@ pub fn Work.carry_out(self, edit inn: Inn) {
   claim inn.water.entered == old inn.water.entered and inn.water.carries_on_from(old inn.water)
   claim every spot: Spot { inn.water.in_bucket(spot) == old inn.water.in_bucket(spot) }
 
+  // No work moves a bucket, or shuts or opens a room, but the one that it names.
+  claim every spot: Spot {
+    self == :place_bucket(spot)
+      or self == :lift_bucket(spot)
+      or inn.buckets.has(spot) == old inn.buckets.has(spot)
+  }
+
+  claim every room: Room {
+    self == :shut(room) or self == :reopen(room) or inn.shut.has(room) == old inn.shut.has(room)
+  }
+
   if @refusal(inn) is some(refusal) { fail refusal }
   inn.cash -= @price(inn)
   match self {

@@ -62,3 +62,22 @@ test "slates and upkeep cost more each year" {
   later = Inn { ..with_cash(0), turn: 9 }
   expect (Work.reslate(:west_1).price(later), later.upkeep()) == (58, 46)
 }
+
+test "there are beds for four porters" {
+  expect Work.hire_porter.refusal(Inn { ..with_cash(0), porters: 3 }) is none
+  expect Work.hire_porter.refusal(Inn { ..with_cash(0), porters: 4 }) == :no_beds
+}
+
+test "the roof of a wing that isn't built can't be mended" {
+  for work in [Work.patch(:east_wing_1), :reslate(:east_wing_1), :replace(:east_wing_knee)] {
+    expect work.refusal(with_cash(1000)) == :not_built
+  }
+}
+
+test "a new timber is sound and dry, and the old one's water counts as dried" {
+  var wet = night.pass(with_cash(100), with_cash(100).weather().at_its_worst()).after
+  expect (wet.water.in_timber(:west_knee), wet.water.dried) == (8, 0)
+  Work.replace(:west_knee).carry_out(edit wet)
+  expect (wet.water.in_timber(:west_knee), wet.water.dried) == (0, 8)
+  expect wet.woodwork.rot_in(:west_knee) == 0
+}
