@@ -122,34 +122,12 @@ proof fn leaks_keep_order(
   claim drier.after_leaks(streams, light, buckets)
     .is_no_wetter_than(wetter.after_leaks(streams, heavy, buckets))
 
-  if streams.last() is some(stream) {
-    earlier = streams[..streams.size - 1]
-    leaks_keep_order(drier, wetter, light, heavy, earlier, buckets)
-    leak_keeps_order(
-      drier.after_leaks(earlier, light, buckets),
-      wetter.after_leaks(earlier, heavy, buckets),
-      Int(light) * stream.leak.size,
-      Int(heavy) * stream.leak.size,
-      stream.route,
-      buckets,
-    )
+  if streams.size > 0 {
+    leaks_keep_order(drier, wetter, light, heavy, streams[..streams.size - 1], buckets)
   }
 }
 
-proof fn leak_keeps_order(
-  drier: Levels,
-  wetter: Levels,
-  less: Int,
-  more: Int,
-  route: Route,
-  buckets: [Spot],
-) {
-  require drier.is_no_wetter_than(wetter) and less <= more
-
-  claim drier.after_leak(less, route, buckets)
-    .is_no_wetter_than(wetter.after_leak(more, route, buckets))
-}
-
+// Something that's emptier may take more, but it ends no fuller, and lets no more past.
 proof fn flow_keeps_order(
   low: [Int],
   high: [Int],

@@ -1,5 +1,5 @@
 // A season's turn: the wind, then the rain, then the reckoning.
-import ./frame { Timber }
+import ./frame { Spot, Timber }
 import ./guests { Booking, Receipt }
 import ./inn { Inn }
 import ./levels
@@ -111,6 +111,11 @@ pub fn pass(before: Inn, weather: Weather) -> Night {
   receipts = settle(before.bookings(), after.water)
   accounts = add_up(before, receipts)
 
+  // No room holds more than got in, so a night with no leak has no refund.
+  prove if after.water.entered == before.water.entered { accounts.refunds == 0 } by {
+    prove every receipt in receipts { receipt.refund == 0 }
+  }
+
   after.cash += accounts.profit()
   after.reputation = guests.reputation_after(before.reputation, receipts)
   after.roof = roof
@@ -169,9 +174,30 @@ pub proof fn survey_keeps_its_promises(inn: Inn, feared: Night, real: Night) {
   prove real.receipts.size == feared.receipts.size
   prove every i in 0..real.receipts.size { real.receipts[i].booking == feared.receipts[i].booking }
   prove every i in 0..real.receipts.size { real.receipts[i].refund <= feared.receipts[i].refund }
+
+  // No guest gets more back than was feared, so nor do they all together.
+  refunds_keep_order(real.receipts, feared.receipts)
+}
+
+proof fn refunds_keep_order(less: [Receipt], more: [Receipt]) {
+  require less.size == more.size and every i in 0..less.size { less[i].refund <= more[i].refund }
+
+  claim less.sum(receipt => receipt.refund) <= more.sum(receipt => receipt.refund)
+
+  if less.size > 0 {
+    refunds_keep_order(less[..less.size - 1], more[..more.size - 1])
+  }
 }
 
 fn water_at_dusk(inn: Inn) -> Water {
+  claim every room: Room { result.in_room(room) == 0 }
+  claim every spot: Spot { result.in_bucket(spot) == inn.water.in_bucket(spot) }
+  claim every timber: Timber {
+    result.in_timber(timber) == max(0, inn.water.in_timber(timber) - inn.season().drying)
+  }
+
+  claim result.entered == inn.water.entered and result.carries_on_from(inn.water)
+
   var water = inn.water
   water.dry(inn.season().drying)
   water

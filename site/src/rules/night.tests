@@ -1,4 +1,3 @@
-import ./frame { Spot, Timber }
 import ./roof { Wear }
 import ./rot { Rot, Woodwork }
 import ./samples

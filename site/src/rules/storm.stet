@@ -89,6 +89,7 @@ pub fn blow(
   rounds = plan_rounds(water, streams, buckets, porters, hourly.size)
   var hours = List<Hour>()
   for hour, rain in hourly {
+    // The claims above hold of the night so far. The prover can guess some of these, but slowly.
     invariant have_same_courses(streams, old streams)
     invariant every past in hours { have_same_courses(past.streams, old streams) }
     invariant is_after_rain(water, old water, old streams)
