@@ -45,3 +45,16 @@ test "a porter goes most often to the worst leak" {
   storm = blow(edit water, streams_of(leaks, []), downpour, [8, 10], 1)
   expect storm.hours.flat_map(hour => hour.emptied) == [10, 10, 8, 10, 10, 8, 10, 10]
 }
+
+test "a porter doesn't leave the only drip to empty buckets that nothing is dripping in" {
+  var water = Water()
+  buckets: List<Spot> = [3, 5, 8, 10]
+
+  // These three leaks have since been mended, but their buckets were left full.
+  for mended in broken([:west_1, :west_5, :east_1]) { _ = water.let_in(19, mended.route, buckets) }
+  water.dry(8)
+
+  _ = blow(edit water, broken([:west_2]), downpour, buckets, 1)
+  expect water.in_room(:suite) == 0
+  expect buckets.all(spot => water.in_bucket(spot) == 0)
+}
