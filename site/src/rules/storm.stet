@@ -29,6 +29,10 @@ pub spec fn runs_along(streams: [Stream], timber: Timber) -> Bool {
   any stream in streams { stream.route.timbers.has(timber) }
 }
 
+spec fn drips_on(streams: [Stream], spot: Spot) -> Bool {
+  any stream in streams { stream.route.outlet == :drip(spot) }
+}
+
 pub spec fn drips_over(streams: [Stream], room: Room) -> Bool {
   any stream in streams { stream.route.outlet is :drip(spot) and room.is_under(spot) }
 }
@@ -163,6 +167,15 @@ pub fn plan_rounds(
   hours: Size,
 ) -> List<List<Spot>> {
   claim result.size == hours
+
+  // No porter spends an hour on a spot that has no bucket, or no drip.
+  spec in_use = buckets.filter(spot => drips_on(streams, spot))
+  claim every round in result {
+    every spot in round { in_use.has(spot) }
+  }
+
+  // Each bucket takes a porter, and none rests while there's one for him.
+  claim every round in result { round.size == min(porters, in_use.size) }
 
   var urgency = List.filled_by(frame.spot_count, spot => Int(water.in_bucket(spot)))
   var rounds = List<List<Spot>>()
