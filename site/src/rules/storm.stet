@@ -177,6 +177,8 @@ pub fn plan_rounds(
   // Each bucket takes a porter, and none rests while there's one for him.
   claim every round in result { round.size == min(porters, in_use.size) }
 
+  // A bucket that nothing drips in can't overflow, so it can wait until the rain has stopped.
+  filling = buckets.filter(spot => streams.any(stream => stream.route.outlet == :drip(spot)))
   var urgency = List.filled_by(frame.spot_count, spot => Int(water.in_bucket(spot)))
   var rounds = List<List<Spot>>()
   for _ in 0..hours {
@@ -184,7 +186,7 @@ pub fn plan_rounds(
       if stream.route.outlet is :drip(spot) { urgency[spot] += stream.leak.size }
     }
 
-    var round = buckets.filter(spot => urgency[spot] > 0).sorted_by(spot => (-urgency[spot], spot))
+    var round = filling.sorted_by(spot => (-urgency[spot], spot))
     round.truncate(porters)
     for spot in round { urgency[spot] = 0 }
     rounds.push(round)
