@@ -125,3 +125,11 @@ test "guests who find every room shut are turned away, and nobody pays" {
   skip_night(tab)
   expect tab.is_visible("Nobody stayed.") and till(tab) == "£40"
 }
+
+test "a double click on the morning's button doesn't play the next night as well" {
+  tab = open_tab("/")
+  skip_night(tab)
+  tab.double_click("On to summer")
+  expect tab.is_visible("Open for the night")
+  expect figures(tab) == ["Summer 1871", "£101", "30 of 100"]
+}
