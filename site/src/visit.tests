@@ -3,8 +3,8 @@ import json
 import test_tabs { BrowserTab, css, open_tab }
 import ./rules/game { Diary }
 
-pub fn resume(diary: Diary) -> BrowserTab {
-  tab = open_tab("/")
+pub fn resume(diary: Diary, browser: Str = "tab") -> BrowserTab {
+  tab = open_tab("/", browser: browser)
   tab.store(:local, "diary", json.encode(diary))
   tab.reload()
   tab
