@@ -18,10 +18,27 @@ pub view Desk() {
         <button disabled={not session.can_undo} on.click={session.undo()}>
           <Icon name={icons.undo_2}/>"Undo"
         </button>
-        <button class="primary" on.click={session.move_on()}>{label}</button>
+        <Onward label={label}/>
       </footer>
     }
   </aside>
+}
+
+// Each step has a button of its own, so that Stet drops the second half of a double click or tap.
+// It takes over the focus from the last one.
+view Onward(label: Text) {
+  var has_focus = false
+
+  <button
+    key={label}
+    class="primary"
+    autofocus={@has_focus}
+    on.focus={@has_focus = true}
+    on.blur={@has_focus = false}
+    on.click={session.move_on()}
+  >
+    {label}
+  </button>
 }
 
 view Papers() {

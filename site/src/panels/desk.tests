@@ -1,4 +1,4 @@
-import test_tabs { css }
+import test_tabs { css, open_tab, wait }
 import ../rules/players
 import ../visit { figures, resume }
 
@@ -19,10 +19,29 @@ test "at any time of day, a double click goes just as far as a single one" {
 }
 
 test "the button keeps the focus, so each press of Enter goes one step" {
-  tab = test_tabs.open_tab("/")
+  tab = open_tab("/")
   tab.focus("Open for the night")
   for next in ["Skip to morning", "On to summer", "Open for the night"] {
     tab.press("enter")
     expect tab.is_focused(next)
   }
+}
+
+test "when a night ends by itself, the focus stays where it was" {
+  tab = open_tab("/")
+  tab.press_in("Open for the night", "enter")
+  focused = each(css(".desk .primary"), "The books")
+  tab.focus(focused)
+  wait(10s)
+  expect tab.is_visible("On to summer") and tab.is_focused(focused)
+}
+
+test "a double tap goes one step too" {
+  tab = open_tab("/")
+  for _ in 0..2 {
+    tab.finger_down(css(".desk .primary"), 20.0, 10.0)
+    tab.finger_up()
+  }
+
+  expect tab.is_visible("Skip to morning")
 }
