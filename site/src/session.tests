@@ -1,4 +1,6 @@
+import json
 import test_tabs { css, open_tab, wait }
+import ./rules/players
 import ./visit { figures, skip_night, till }
 
 with test_tabs
@@ -132,4 +134,13 @@ test "a double click on the morning's button doesn't play the next night as well
   tab.double_click("On to summer")
   expect tab.is_visible("Open for the night")
   expect figures(tab) == ["Summer 1871", "£101", "30 of 100"]
+}
+
+test "a tab that slept on an old verdict can't wipe out the game that has been played since" {
+  tab = visit.resume(players.play(:idler, 1871))
+  newer = players.play(:builder, 5, seasons: 30)
+  tab.store(:local, "diary", json.encode(newer), is_heard: false)
+  tab.click("Inherit it again")
+  tab.reload()
+  expect figures(tab)[0] == "Autumn 1878"
 }
