@@ -144,3 +144,30 @@ test "a tab that slept on an old verdict can't wipe out the game that has been p
   tab.reload()
   expect figures(tab)[0] == "Autumn 1878"
 }
+
+test "whatever is done in a tab that's behind, it catches up and leaves the save alone" {
+  seen = Diary { seed: 1871, moves: [:order(:hire_porter)] }
+  newer = each(
+    Diary { ..seen, moves: seen.moves + [:open_doors, :order(:reslate(:west_1))] },
+    Diary { seed: 5, moves: [:order(:furnish(:heron))] },
+  )
+  tab = visit.resume(seen)
+  tab.store(:local, "diary", json.encode(newer), is_heard: false)
+  control = each(
+    "Open for the night",
+    "Undo",
+    "Hire a porter",
+    "Bucket over the east side of Otter",
+    "New game",
+  )
+  tab.click(control)
+  if control == "New game" { tab.click("Start again") }
+
+  expect tab.stored(:local, "diary") == json.encode(newer)
+  expect tab.is_visible("Open for the night") and till(tab) == "£{newer.replay().inn.cash}"
+
+  // Now that it has caught up, it takes orders again.
+  tab.click("Hire a porter")
+  expect tab.stored(:local, "diary")
+    == json.encode(Diary { ..newer, moves: newer.moves + [:order(:hire_porter)] })
+}
