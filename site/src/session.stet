@@ -41,13 +41,24 @@ pub live books: List<Entry> = if @phase is :storm(_) {
   @game.books
 }
 
-fn write_down(move: Move) { @diary.change(it => it.moves.push(move)) }
+// Every change to the diary goes through this. A tab that was frozen may have missed another's
+// moves, and then it only catches up, and returns false.
+fn save(make_change: pure fn(edit Diary)) -> ignorable Bool {
+  seen = @diary.value
+  @diary.change(saved => {
+    if saved != seen { return false }
+    make_change(edit saved)
+    true
+  })
+}
+
+fn write_down(move: Move) -> ignorable Bool { save(it => it.moves.push(move)) }
 
 pub fn order(work: Work) {
   if @takes_orders and work.refusal(@game.inn) is none { write_down(:order(work)) }
 }
 
-pub fn undo() { @diary.change(it => it.undo()) }
+pub fn undo() { save(it => it.undo()) }
 
 // Setting out buckets is so common that picking a bare spot does it at once.
 pub fn pick(thing: Thing) {
@@ -66,7 +77,7 @@ action open_doors() {
   skip if running
 
   put_down()
-  write_down(:open_doors)
+  if not write_down(:open_doors) { return }
   for hour in 0..weather.hours_a_night {
     @phase = :storm(hour)
     await sleep(hour_on_screen)
@@ -83,7 +94,8 @@ fn start_day() {
 
 pub fn start_again() {
   start_day()
-  @diary.set(Diary { seed: Random.below(1_000_000) })
+  seed = Random.below(1_000_000)
+  save(it => it = Diary { seed })
 }
 
 pub fn move_on() {

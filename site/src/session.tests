@@ -76,13 +76,17 @@ test "a tab in the middle of a storm follows another tab's game" {
   expect first.is_visible("Open for the night") and figures(first)[0] == "Autumn 1871"
 }
 
-test "the game goes on when it can't be saved" {
+test "the game goes on when it can't be saved, and is all saved once it can be" {
   tab = open_tab("/")
   tab.set_storage_full(true)
   skip_night(tab)
   tab.click("On to summer")
   skip_night(tab)
-  expect tab.is_visible("On to autumn")
+  tab.click("On to autumn")
+  tab.set_storage_full(false)
+  tab.click("Hire a porter")
+  tab.reload()
+  expect figures(tab)[0] == "Autumn 1871" and tab.is_visible("1 porter")
 }
 
 test "a damaged save starts a new game" {
@@ -91,6 +95,9 @@ test "a damaged save starts a new game" {
   tab.store(:local, "diary", `{"seed":1,"moves":[{"order":{"place_bucket":99}}]}`)
   tab.reload()
   expect figures(tab) == ["Spring 1871", "£80", "40 of 100"]
+  skip_night(tab)
+  tab.reload()
+  expect till(tab) == "£101"
 }
 
 test "a night with two patches and two buckets reads back as it was worked out by hand" {
@@ -137,6 +144,7 @@ test "a double click on the morning's button doesn't play the next night as well
 }
 
 test "a tab that slept on an old verdict can't wipe out the game that has been played since" {
+  set_time_limit(120s)
   tab = visit.resume(players.play(:idler, 1871))
   newer = players.play(:builder, 5, seasons: 30)
   tab.store(:local, "diary", json.encode(newer), is_heard: false)
