@@ -179,3 +179,10 @@ test "whatever is done in a tab that's behind, it catches up and leaves the save
   expect tab.stored(:local, "diary")
     == json.encode(Diary { ..newer, moves: newer.moves + [:order(:hire_porter)] })
 }
+
+test "reloading doesn't lose the morning's receipts" {
+  tab = open_tab("/")
+  skip_night(tab)
+  tab.reload()
+  expect tab.texts(css(".receipts b")) == ["£13 back of", "£10 back of", "£8 back of"]
+}
