@@ -186,3 +186,22 @@ test "reloading doesn't lose the morning's receipts" {
   tab.reload()
   expect tab.texts(css(".receipts b")) == ["£13 back of", "£10 back of", "£8 back of"]
 }
+
+test "at any step of a game, a reload or a new tab comes to what waiting would have shown" {
+  set_time_limit(120s)
+
+  // The second is the eve of ruin, so its steps lead to the verdict.
+  begun = players.play(:idler, 1871, seasons: each(0, 12))
+  (stayed, left) = (visit.resume(begun), visit.resume(begun, browser: "another"))
+  for _ in 0..each(0..=4) {
+    stayed.press("n")
+    left.press("n")
+  }
+
+  left.reload()
+  opened = open_tab("/", browser: "another")
+  wait(10s)
+  for tab in [left, opened] {
+    expect tab.texts(css(".figures, main")) == stayed.texts(css(".figures, main"))
+  }
+}
