@@ -16,11 +16,16 @@ pub type Phase = planning | storm(hour: Int) | morning
 // Something in the cutaway that can be picked, to see it on the desk.
 pub type Thing = slates(Slate) | timber(Timber) | room(Room) | spot(Spot) | plot(Part)
 
-pub var phase = Phase.planning
+var storm_hour: Int? = none
 pub var picked: Thing? = none
 
 // Everyone's first game has the same weather.
-live diary = storage.slot("diary", Diary { seed: 1871 }, on.outside_change: start_day())
+live diary = storage.slot("diary", Diary { seed: 1871 }, on.outside_change: clear_desk())
+
+pub live phase: Phase = match @storm_hour {
+  some(hour) => :storm(hour)
+  none => if @diary.value.has_news { :morning } else { :planning }
+}
 
 pub live game: Game = @diary.value.replay()
 pub live is_over = @game.inn.ending() is not none
@@ -52,7 +57,12 @@ fn save(make_change: pure fn(edit Diary)) -> ignorable Bool {
   })
 }
 
-fn write_down(move: Move) -> ignorable Bool { save(it => it.moves.push(move)) }
+fn write_down(move: Move) -> ignorable Bool {
+  save(it => {
+    it.moves.push(move)
+    it.has_news = move == :open_doors
+  })
+}
 
 pub fn order(work: Work) {
   if @takes_orders and work.refusal(@game.inn) is none { write_down(:order(work)) }
@@ -79,21 +89,25 @@ action open_doors() {
   put_down()
   if not write_down(:open_doors) { return }
   for hour in 0..weather.hours_a_night {
-    @phase = :storm(hour)
+    @storm_hour = hour
     await sleep(hour_on_screen)
   }
 
-  @phase = :morning
+  @storm_hour = none
 }
 
-fn start_day() {
+fn skip_storm() {
   open_doors.stop()
+  @storm_hour = none
+}
+
+fn clear_desk() {
+  skip_storm()
   put_down()
-  @phase = :planning
 }
 
 pub fn start_again() {
-  start_day()
+  clear_desk()
   seed = Random.below(1_000_000)
   save(it => it = Diary { seed })
 }
@@ -101,10 +115,7 @@ pub fn start_again() {
 pub fn move_on() {
   match @phase {
     :planning => if not @is_over { open_doors() }
-    :storm(_) => {
-      open_doors.stop()
-      @phase = :morning
-    }
-    :morning => start_day()
+    :storm(_) => skip_storm()
+    :morning => save(it => it.has_news = false)
   }
 }

@@ -65,13 +65,16 @@ test "reloading in a storm neither takes the night back nor plays it twice" {
   tab = open_tab("/")
   tab.click("Open for the night")
   tab.reload()
+  tab.click("On to summer")
   expect figures(tab) == ["Summer 1871", "£101", "30 of 100"]
 }
 
 test "a tab in the middle of a storm follows another tab's game" {
   (first, second) = (open_tab("/"), open_tab("/"))
   first.click("Open for the night")
+  second.click("On to summer")
   skip_night(second)
+  second.click("On to autumn")
   wait(10s)
   expect first.is_visible("Open for the night") and figures(first)[0] == "Autumn 1871"
 }
@@ -193,15 +196,19 @@ test "at any step of a game, a reload or a new tab comes to what waiting would h
   // The second is the eve of ruin, so its steps lead to the verdict.
   begun = players.play(:idler, 1871, seasons: each(0, 12))
   (stayed, left) = (visit.resume(begun), visit.resume(begun, browser: "another"))
-  for _ in 0..each(0..=4) {
-    stayed.press("n")
-    left.press("n")
-  }
+  shown = css(".figures, main")
 
-  left.reload()
-  opened = open_tab("/", browser: "another")
-  wait(10s)
-  for tab in [left, opened] {
-    expect tab.texts(css(".figures, main")) == stayed.texts(css(".figures, main"))
+  // The reloads fall in the day, the storm, the morning, the next day and its storm.
+  for is_pressed in [false, true, false, true, true] {
+    if is_pressed {
+      stayed.press("n")
+      left.press("n")
+    }
+
+    left.reload()
+    opened = open_tab("/", browser: "another")
+    wait(6s)
+    for tab in [left, opened] { expect tab.texts(shown) == stayed.texts(shown) }
+    opened.close()
   }
 }

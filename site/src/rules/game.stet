@@ -6,7 +6,8 @@ import ./works { Work }
 
 pub type Move = order(Work) | open_doors
 
-pub data Diary { seed: Int, moves: List<Move> = [] }
+// `has_news` is true from when a night begins until its morning has been read.
+pub data Diary { seed: Int, moves: List<Move> = [], has_news: Bool = false }
 pub Diary is Json
 
 // A night can't be taken back, and nor can what an inspection has shown.
