@@ -212,3 +212,11 @@ test "at any step of a game, a reload or a new tab comes to what waiting would h
     opened.close()
   }
 }
+
+// A test can't kill its browser, so this looks in the one area that outlasts that.
+test "the game is kept where a browser's crash can't take it" {
+  tab = open_tab("/")
+  tab.click("Hire a porter")
+  expect tab.stored(:unsent, "diary")
+    == json.encode(Diary { seed: 1871, moves: [:order(:hire_porter)] })
+}
