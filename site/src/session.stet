@@ -20,7 +20,13 @@ var storm_hour: Int? = none
 pub var picked: Thing? = none
 
 // Everyone's first game has the same weather.
-live diary = storage.slot("diary", Diary { seed: 1871 }, on.outside_change: clear_desk())
+const first_game = Diary { seed: 1871 }
+
+// Earlier releases saved the game here. It's only read, and only until the next move.
+live old_diary = storage.slot("diary", first_game)
+
+// Only this area keeps the latest moves if the browser is killed.
+live diary = storage.slot("diary", @old_diary.value, area: :unsent, on.outside_change: clear_desk())
 
 pub live phase: Phase = match @storm_hour {
   some(hour) => :storm(hour)

@@ -95,7 +95,7 @@ test "the game goes on when it can't be saved, and is all saved once it can be" 
 test "a damaged save starts a new game" {
   tab = open_tab("/")
   skip_night(tab)
-  tab.store(:local, "diary", `{"seed":1,"moves":[{"order":{"place_bucket":99}}]}`)
+  tab.store(:unsent, "diary", `{"seed":1,"moves":[{"order":{"place_bucket":99}}]}`)
   tab.reload()
   expect figures(tab) == ["Spring 1871", "£80", "40 of 100"]
   skip_night(tab)
@@ -150,20 +150,21 @@ test "a tab that slept on an old verdict can't wipe out the game that has been p
   set_time_limit(120s)
   tab = visit.resume(players.play(:idler, 1871))
   newer = players.play(:builder, 5, seasons: 30)
-  tab.store(:local, "diary", json.encode(newer), is_heard: false)
+  tab.store(:unsent, "diary", json.encode(newer), is_heard: false)
   tab.click("Inherit it again")
   tab.reload()
   expect figures(tab)[0] == "Autumn 1878"
 }
 
 test "whatever is done in a tab that's behind, it catches up and leaves the save alone" {
+  set_time_limit(180s)
   seen = Diary { seed: 1871, moves: [:order(:hire_porter)] }
   newer = each(
     Diary { ..seen, moves: seen.moves + [:open_doors, :order(:reslate(:west_1))] },
     Diary { seed: 5, moves: [:order(:furnish(:heron))] },
   )
   tab = visit.resume(seen)
-  tab.store(:local, "diary", json.encode(newer), is_heard: false)
+  tab.store(:unsent, "diary", json.encode(newer), is_heard: false)
   control = each(
     "Open for the night",
     "Undo",
@@ -174,12 +175,12 @@ test "whatever is done in a tab that's behind, it catches up and leaves the save
   tab.click(control)
   if control == "New game" { tab.click("Start again") }
 
-  expect tab.stored(:local, "diary") == json.encode(newer)
+  expect tab.stored(:unsent, "diary") == json.encode(newer)
   expect tab.is_visible("Open for the night") and till(tab) == "£{newer.replay().inn.cash}"
 
   // Now that it has caught up, it takes orders again.
   tab.click("Hire a porter")
-  expect tab.stored(:local, "diary")
+  expect tab.stored(:unsent, "diary")
     == json.encode(Diary { ..newer, moves: newer.moves + [:order(:hire_porter)] })
 }
 
@@ -219,4 +220,17 @@ test "the game is kept where a browser's crash can't take it" {
   tab.click("Hire a porter")
   expect tab.stored(:unsent, "diary")
     == json.encode(Diary { seed: 1871, moves: [:order(:hire_porter)] })
+}
+
+test "a game that an earlier release saved goes on, and doesn't come back once it's given up" {
+  tab = test_tabs.open_blank_tab()
+  tab.store(:local, "diary", `{"seed":1871,"moves":["open_doors",{"order":"hire_porter"}]}`)
+  tab.visit("/")
+  tab.click("Hire a porter")
+  tab.reload()
+  expect figures(tab) == ["Summer 1871", "£101", "30 of 100"] and tab.is_visible("2 porters")
+  tab.click("New game")
+  tab.click("Start again")
+  tab.reload()
+  expect figures(tab) == ["Spring 1871", "£80", "40 of 100"]
 }

@@ -5,7 +5,7 @@ import ./rules/game { Diary }
 
 pub fn resume(diary: Diary, browser: Str = "tab") -> BrowserTab {
   tab = open_tab("/", browser: browser)
-  tab.store(:local, "diary", json.encode(diary))
+  tab.store(:unsent, "diary", json.encode(diary))
   tab.reload()
   tab
 }
