@@ -92,12 +92,13 @@ test "the game goes on when it can't be saved, and is all saved once it can be" 
   expect figures(tab)[0] == "Autumn 1871" and tab.is_visible("1 porter")
 }
 
-test "a damaged save starts a new game" {
+test "a damaged save starts a new game, and says so" {
   tab = open_tab("/")
   skip_night(tab)
   tab.store(:unsent, "diary", `{"seed":1,"moves":[{"order":{"place_bucket":99}}]}`)
   tab.reload()
   expect figures(tab) == ["Spring 1871", "£80", "40 of 100"]
+  expect tab.has_text(css(".desk"), "Your saved game couldn't be read")
   skip_night(tab)
   tab.reload()
   expect till(tab) == "£101"
