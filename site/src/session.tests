@@ -1,5 +1,5 @@
 import json
-import test_tabs { css, open_tab, wait }
+import test_tabs { TabStorageArea, css, open_blank_tab, open_tab, role, wait }
 import ./rules/players
 import ./visit { figures, skip_night, till }
 
@@ -102,6 +102,19 @@ test "a damaged save starts a new game, and says so" {
   skip_night(tab)
   tab.reload()
   expect till(tab) == "£101"
+}
+
+test "wherever a save is, the page either shows its game or warns before it's replaced" {
+  set_time_limit(120s)
+  whole = `{"seed":1871,"moves":["open_doors"]}`
+  text = each(whole[..], whole[..20], `{"seed":1871,"moves":["a_later_release_has_this"]}`)
+  tab = open_tab("/")
+  tab.store(each(TabStorageArea.local, TabStorageArea.unsent), "diary", text)
+  tab.reload()
+  warning = role(:alert)
+  expect (till(tab), tab.count(warning)) == if text == whole { ("£101", 0) } else { ("£80", 1) }
+  tab.click("Hire a porter")
+  expect tab.is_visible("1 porter") and tab.count(warning) == 0
 }
 
 test "a night with two patches and two buckets reads back as it was worked out by hand" {
@@ -224,7 +237,7 @@ test "the game is kept where a browser's crash can't take it" {
 }
 
 test "a game that an earlier release saved goes on, and doesn't come back once it's given up" {
-  tab = test_tabs.open_blank_tab()
+  tab = open_blank_tab()
   tab.store(:local, "diary", `{"seed":1871,"moves":["open_doors",{"order":"hire_porter"}]}`)
   tab.visit("/")
   tab.click("Hire a porter")
