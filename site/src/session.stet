@@ -28,6 +28,9 @@ live old_diary = storage.slot("diary", first_game)
 // Only this area keeps the latest moves if the browser is killed.
 live diary = storage.slot("diary", @old_diary.value, area: :unsent, on.outside_change: clear_desk())
 
+pub live is_save_unreadable =
+  @diary.is_unreadable or (@diary.found is none and @old_diary.is_unreadable)
+
 pub live phase: Phase = match @storm_hour {
   some(hour) => :storm(hour)
   none => if @diary.value.has_news { :morning } else { :planning }

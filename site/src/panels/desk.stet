@@ -53,6 +53,13 @@ view Papers() {
 }
 
 view Plans(inn: Inn) {
+  if session.is_save_unreadable {
+    <section>
+      <p class="alert danger" role="alert">
+        "Your saved game couldn't be read. This new one will replace it when you make a move."
+      </p>
+    </section>
+  }
   if session.picked is some(thing) {
     <CloserLook key={thing} thing={thing} inn={inn}/>
   } else if inn.turn == 0 {
