@@ -84,3 +84,9 @@ test "a wing is drawn once it's built" {
   tab.click("Build the wing £180")
   expect (tab.count(css(".bedroom")), tab.count(css(".plot"))) == (14, 1)
 }
+
+test "a beam over four rooms that has rotted through names the two that it makes unsafe" {
+  tab = resume(players.play(:bucketeer, 1871, seasons: 14))
+  tab.press_in("West scissor beam", "enter")
+  expect tab.has_text(css(".closer-look"), "Royal Suite and Trout")
+}
