@@ -67,8 +67,11 @@ view AtSlates(slate: Slate, inn: Inn) {
   />
 }
 
-fn rot_report(amount: Rot) -> Text {
-  if amount == rot.rotten { return "Rotted through. Nobody may sleep under it." }
+fn rot_report(timber: Timber, amount: Rot) -> Text {
+  if amount == rot.rotten {
+    return "Rotted through, which makes {listed(rooms.under(timber.sag_spot()))} unsafe."
+  }
+
   if amount >= rot.sagging {
     return "{amount}% rotten. It sags, drops its water and rots its neighbors."
   }
@@ -83,7 +86,7 @@ fn rot_report(amount: Rot) -> Text {
 view AtTimber(timber: Timber, inn: Inn) {
   <p>
     if inn.known_rot(timber) is some(amount) {
-      {rot_report(amount)}
+      {rot_report(timber, amount)}
     } else {
       "It looks well enough from here."
     }

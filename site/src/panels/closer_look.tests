@@ -94,7 +94,7 @@ test "a beam over four rooms that has rotted through names the two that it makes
 test "each timber that has rotted through names just the rooms that it makes unsafe" {
   for timber in Timber.all {
     neglected = Inn { ..inn.inherit(1), woodwork: rot.Woodwork([(timber, rot.rotten)]) }
-    report = rot_report(rot.rotten)
+    report = rot_report(timber, rot.rotten)
     expect Room.all.filter(room => report.contains(room.label))
       == Room.all.filter(room => neglected.is_unsafe(room))
   }

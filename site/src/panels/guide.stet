@@ -45,8 +45,8 @@ pub view Guide(children: view(), on.close) {
       </Topic>
       <Topic title="Rot and inspections">
         "Wet timber rots. From {rot.rooted}% it rots even when dry, at {rot.sagging}% it sags and drips, and "
-        "at {rot.rotten}% the rooms below are unsafe. An inspection shows the rot and forecasts the water "
-        "for {survey_seasons} nights."
+        "at {rot.rotten}% the rooms below its middle are unsafe. An inspection shows the rot and "
+        "forecasts the water for {survey_seasons} nights."
       </Topic>
       <Topic title="Guests">
         "A guest whose room gets wet has half the rent back, or all of it from {soaking_pints} pints. Refunds "

@@ -11,7 +11,7 @@ pub const rooted = 30
 // From here, a timber sags. It drips, and rots those that it's pegged to.
 pub const sagging = 60
 
-// Nobody may sleep under a timber that has rotted through.
+// Nobody may sleep under the middle of a timber that has rotted through.
 pub const rotten = 100
 
 const timber_count = Timber.all.size
