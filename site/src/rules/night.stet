@@ -100,8 +100,22 @@ pub fn pass(before: Inn, weather: Weather) -> Night {
   // The till follows the receipts, and no storm can cost more than the rent that it brought.
   claim result.accounts.rent == result.receipts.sum(receipt => receipt.booking.paid)
   claim result.accounts.refunds == result.receipts.sum(receipt => receipt.refund)
+  claim result.accounts.wages == before.wages() and result.accounts.upkeep == before.upkeep()
   claim result.after.cash == before.cash + result.accounts.profit()
+  claim result.after.cash + result.accounts.refunds + before.wages() + before.upkeep()
+    == before.cash + result.accounts.rent
   claim result.after.cash >= before.cash - before.wages() - before.upkeep()
+
+  // Only a porter empties a bucket.
+  claim if before.porters == 0 {
+    every spot: Spot {
+      result.after.water.in_bucket(spot) >= before.water.in_bucket(spot)
+    }
+  }
+
+  // Each night takes a season, in which the timbers rot by the water that it left in them.
+  claim result.after.turn == before.turn + 1
+  claim result.after.woodwork == before.woodwork.after_season(result.after.water)
 
   roof = weathered_roof(before, weather.gale)
   var after = before

@@ -68,4 +68,9 @@ pub fn Woodwork.after_season(self, water: Water) -> Woodwork {
 
 pub proof fn delay_is_never_cheaper(now: Rot, later: Rot) {
   claim if now <= later { price_to_replace(now) <= price_to_replace(later) }
+
+  // Prices are whole pounds, so it can take a few points of rot to raise one.
+  claim if later - now >= (if now >= rooted { 3 } else { 5 }) {
+    price_to_replace(now) < price_to_replace(later)
+  }
 }

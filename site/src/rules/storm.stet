@@ -90,6 +90,11 @@ pub fn blow(
     == (old water.levels()).after_hours(old streams, hourly, buckets, result.rounds()).rooms
   claim result.rounds() == plan_rounds(old water, old streams, buckets, porters, hourly.size)
 
+  // Only a porter empties a bucket.
+  claim if porters == 0 {
+    every spot: Spot { water.in_bucket(spot) >= old water.in_bucket(spot) }
+  }
+
   rounds = plan_rounds(water, streams, buckets, porters, hourly.size)
   var hours = List<Hour>()
   for hour, rain in hourly {
@@ -106,6 +111,9 @@ pub fn blow(
     invariant water.levels()
       == (old water.levels()).after_hours(old streams, hourly[..hour], buckets, rounds)
     invariant hours.map(past => past.emptied) == rounds[..hour]
+    invariant if porters == 0 {
+      every spot: Spot { water.in_bucket(spot) >= old water.in_bucket(spot) }
+    }
 
     rain_for_an_hour(edit water, edit streams, rain, buckets, proof_only(old streams))
     emptied = rounds[hour]
@@ -132,6 +140,7 @@ fn rain_for_an_hour(
   claim is_after_rain(water, old water, courses)
   claim water.entered == old water.entered + Int(rain) * total_size(courses)
   claim water.levels() == (old water.levels()).after_leaks(courses, rain, buckets)
+  claim every spot: Spot { water.in_bucket(spot) >= old water.in_bucket(spot) }
 
   for done, edit stream in streams {
     invariant have_same_courses(streams, courses)

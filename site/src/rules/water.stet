@@ -61,6 +61,7 @@ pub fn Water.let_in(edit self, pints: Pints, route: Route, buckets: [Spot]) -> P
   claim @entered == old @entered + pints
   claim @carries_on_from(old self)
   claim result <= pints
+  claim every spot: Spot { @in_bucket(spot) >= old @in_bucket(spot) }
 
   // Whatever the timbers, the bucket and the rooms don't take drains away.
   claim @levels() == (old @levels()).after_leak(pints, route, buckets)
