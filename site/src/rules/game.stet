@@ -35,6 +35,12 @@ pub fn Game.play(edit self, move: Move) -> Bool {
       and @inn == passed.after
   }
 
+  // An order that isn't refused is done, and paid for.
+  claim if move is :order(work) { result == (work.refusal(old @inn) is none) }
+  claim if move is :order(work) and result {
+    work.is_done(old @inn, @inn) and @inn.cash == old @inn.cash - work.price(old @inn)
+  }
+
   // Between nights, nothing is added to the water account or taken off it.
   claim if move != :open_doors { @inn.water.entered == old @inn.water.entered }
   claim @inn.water.carries_on_from(old @inn.water)

@@ -100,14 +100,36 @@ pub fn Inn.is_unsafe(self, room: Room) -> Bool {
 
 pub fn Inn.travelers(self) -> Size { guests.travelers(@reputation, @season()) }
 
+spec fn Inn.is_open(self, room: Room) -> Bool {
+  @parts.has(room.part()) and not @shut.has(room) and not @is_unsafe(room)
+}
+
 // Travelers take the best rooms that are open.
 pub fn Inn.bookings(self) -> List<Booking> {
-  claim every booking in result { not @shut.has(booking.room) and not @is_unsafe(booking.room) }
+  claim every booking in result {
+    @is_open(booking.room) and booking.paid == @rent_of(booking.room)
+  }
+
+  // No room is let twice.
+  claim every i in 1..result.size { Int(result[i - 1].room) < Int(result[i].room) }
+
+  // An open room is only empty once every traveler has a better one.
+  claim result.size <= @travelers()
+  claim every room: Room {
+    if @is_open(room) and not result.any(booking => booking.room == room) {
+      result.size == @travelers() and every booking in result { Int(booking.room) < Int(room) }
+    }
+  }
 
   var bookings = List<Booking>()
-  for room in @rooms() {
+  for done, room in Room.all {
+    invariant every booking in bookings { Int(booking.room) < done }
+    invariant every other: Room {
+      if Int(other) < done and @is_open(other) { bookings.any(booking => booking.room == other) }
+    }
+
     if bookings.size == @travelers() { break }
-    if @shut.has(room) or @is_unsafe(room) { continue }
+    if not @parts.has(room.part()) or @shut.has(room) or @is_unsafe(room) { continue }
     bookings.push(Booking { room, guest: @turn * 7 + bookings.size, paid: @rent_of(room) })
   }
 

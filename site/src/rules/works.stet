@@ -96,7 +96,28 @@ fn Work.is_needless(self, inn: Inn) -> Bool {
   }
 }
 
+// What the innkeeper expects to find afterward.
+pub spec fn Work.is_done(self, before: Inn, after: Inn) -> Bool {
+  match self {
+    :place_bucket(spot) => after.buckets.has(spot)
+    :lift_bucket(spot) => not after.buckets.has(spot) and after.spare_buckets > before.spare_buckets
+    :hire_porter => after.porters == before.porters + 1
+    :dismiss_porter => after.porters == before.porters - 1
+    :patch(slate) => after.roof.patch_left(slate) == patch_seasons
+    :reslate(slate) => after.roof.condition(slate) == :tight
+    :inspect => after.survey_left == survey_seasons
+    :replace(timber) => after.woodwork.rot_in(timber) == 0 and after.water.in_timber(timber) == 0
+    :shut(room) => after.shut.has(room)
+    :reopen(room) => not after.shut.has(room)
+    :furnish(room) => after.rent_of(room) > before.rent_of(room)
+    :build(part) => after.parts.has(part)
+  }
+}
+
 pub fn Work.carry_out(self, edit inn: Inn) {
+  // Any work that the desk offers is done, at the price that it shows.
+  claim fails == (@refusal(old inn) is not none)
+  claim if succeeds { @is_done(old inn, inn) }
   claim if fails { identical(inn, old inn) } else { inn.cash == old inn.cash - @price(old inn) }
 
   // The inn lives on its own receipts: no work brings money in, and none is done on credit.
