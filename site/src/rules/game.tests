@@ -23,3 +23,14 @@ test "undo stops at a night or an inspection" {
   for _ in 0..2 { diary.undo() }
   expect diary.moves == [barrier]
 }
+
+const sample_save: Str = embed "sample_save.json"
+
+// A save is replayed by today's rules. If a change fails this, it rewrites players' games too.
+test "a game that an earlier release saved keeps all of its moves, and ends as it did" {
+  diary = json.decode<Diary>(sample_save)
+  var game = Diary { seed: diary.seed }.replay()
+  for move in diary.moves { expect game.play(move) }
+  expect (game.inn.turn, game.inn.cash) == (28, -121)
+  expect diary.replay() == game
+}
