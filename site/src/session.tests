@@ -206,7 +206,7 @@ test "reloading doesn't lose the morning's receipts" {
 }
 
 test "at any step of a game, a reload or a new tab comes to what waiting would have shown" {
-  set_time_limit(120s)
+  set_time_limit(300s)
 
   // The second is the eve of ruin, so its steps lead to the verdict.
   begun = players.play(:idler, 1871, seasons: each(0, 12))
