@@ -59,6 +59,15 @@ test "the keys work, but not behind a dialog" {
   expect tab.is_visible("Skip to morning")
 }
 
+test "How to play says where a drip lands" {
+  tab = open_tab("/")
+  tab.click("How to play")
+  expect tab.has_text(
+    css("dialog"),
+    "A drip falls straight to the loft floor, past any timber below it",
+  )
+}
+
 test "hurrying past the last night doesn't throw the verdict away" {
   tab = resume(players.play(:idler, 1871, seasons: 12))
   for _ in 0..6 { tab.press("n") }

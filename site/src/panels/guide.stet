@@ -36,6 +36,7 @@ pub view Guide(children: view(), on.close) {
         "drips to the floor. Timbers that only cross don't touch. The lowest rafters lead to the gutters."
       </Topic>
       <Topic title="Buckets and porters">
+        "A drip falls straight to the loft floor, past any timber below it, so set a bucket right under it. "
         "A bucket holds {bucket_pints} pints. Each porter empties one an hour, and goes most often to the "
         "worst leaks. Buckets do nothing for the timbers above them."
       </Topic>
