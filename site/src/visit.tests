@@ -17,3 +17,8 @@ pub fn skip_night(tab: BrowserTab) {
   tab.click("Open for the night")
   tab.click("Skip to morning")
 }
+
+pub fn refurnish(tab: BrowserTab, room: Str) {
+  tab.press_in(room, "enter")
+  tab.click("Refurnish it £35")
+}

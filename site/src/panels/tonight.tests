@@ -1,7 +1,7 @@
-import test_tabs { css, open_tab }
+import test_tabs { BrowserTab, css, open_tab }
 import ../rules/game { Diary }
 import ../rules/players
-import ../visit { resume, skip_night }
+import ../visit { resume, skip_night, till }
 
 with test_tabs
 
@@ -40,4 +40,25 @@ test "the sum counts half of the rent for a room that can only get damp" {
   tab = resume(Diary { seed: 1871, moves: [:order(:place_bucket(10)), :order(:shut(:coot))] })
   expect tab.texts(css(".outlook"))
     == ["Guests may get wet in Swan, Otter and Perch, for up to £27 in refunds."]
+}
+
+fn rooms_let(tab: BrowserTab) -> List<Text> { tab.texts(css(".bedroom:has(.guest) .name")) }
+
+test "once Perch is refurnished it takes Pike's guest, and Undo sends them back" {
+  tab = open_tab("/")
+  visit.refurnish(tab, "Perch")
+  expect tab.has_text(css(".takings"), "8 guests will pay £96.")
+  expect rooms_let(tab)
+    == ["Royal Suite", "Heron", "Swan", "Otter", "Teal", "Coot", "Trout", "Perch"]
+  tab.click("Undo")
+  expect tab.has_text(css(".takings"), "8 guests will pay £92.")
+  expect rooms_let(tab)
+    == ["Royal Suite", "Heron", "Swan", "Otter", "Teal", "Coot", "Trout", "Pike"]
+}
+
+test "a refurnished Toad only equals Teal, so Teal keeps the last guest" {
+  tab = resume(players.play(:idler, 1871, seasons: 2))
+  visit.refurnish(tab, "Toad")
+  expect till(tab) == "£87" and tab.has_text(css(".takings"), "5 guests will pay £69.")
+  expect rooms_let(tab) == ["Royal Suite", "Heron", "Swan", "Otter", "Teal"]
 }
