@@ -104,6 +104,11 @@ spec fn Inn.is_open(self, room: Room) -> Bool {
   @parts.has(room.part()) and not @shut.has(room) and not @is_unsafe(room)
 }
 
+// Guests go by the rent as it stands, furniture included. A tie goes by the table of rooms.
+spec fn Inn.is_better(self, room: Room, other: Room) -> Bool {
+  @rent_of(room) > @rent_of(other) or (@rent_of(room) == @rent_of(other) and Int(room) < Int(other))
+}
+
 // Travelers take the best rooms that are open.
 pub fn Inn.bookings(self) -> List<Booking> {
   claim every booking in result {
@@ -111,13 +116,22 @@ pub fn Inn.bookings(self) -> List<Booking> {
   }
 
   // No room is let twice.
-  claim every i in 1..result.size { Int(result[i - 1].room) < Int(result[i].room) }
+  claim every later in 0..result.size {
+    every earlier in 0..later { result[earlier].room != result[later].room }
+  }
 
   // An open room is only empty once every traveler has a better one.
   claim result.size <= @travelers()
   claim every room: Room {
     if @is_open(room) and not result.any(booking => booking.room == room) {
-      result.size == @travelers() and every booking in result { Int(booking.room) < Int(room) }
+      result.size == @travelers() and every booking in result { @is_better(booking.room, room) }
+    }
+  }
+
+  // No open room is empty while a cheaper one is let.
+  claim every room: Room {
+    if @is_open(room) and result.any(booking => booking.paid < @rent_of(room)) {
+      result.any(booking => booking.room == room)
     }
   }
 
