@@ -109,6 +109,28 @@ spec fn Inn.is_better(self, room: Room, other: Room) -> Bool {
   @rent_of(room) > @rent_of(other) or (@rent_of(room) == @rent_of(other) and Int(room) < Int(other))
 }
 
+// From the best down.
+fn Inn.open_rooms(self) -> List<Room> {
+  claim every room: Room { result.has(room) == @is_open(room) }
+  claim every later in 0..result.size {
+    every earlier in 0..later { @is_better(result[earlier], result[later]) }
+  }
+
+  var found = List<Room>()
+  for done, room in Room.all {
+    invariant every other: Room { found.has(other) == (Int(other) < done and @is_open(other)) }
+    invariant found.all_distinct(it => it)
+
+    if @parts.has(room.part()) and not @shut.has(room) and not @is_unsafe(room) { found.push(room) }
+  }
+
+  spec unsorted = found
+  ranked = found.sorted_by(room => (-@rent_of(room), Int(room)))
+  proof permutation_distinct(ranked, unsorted, room => room)
+  prove every room: Room { ranked.has(room) == unsorted.has(room) }
+  ranked
+}
+
 // Travelers take the best rooms that are open.
 pub fn Inn.bookings(self) -> List<Booking> {
   claim every booking in result {
@@ -135,17 +157,10 @@ pub fn Inn.bookings(self) -> List<Booking> {
     }
   }
 
-  var bookings = List<Booking>()
-  for done, room in Room.all {
-    invariant every booking in bookings { Int(booking.room) < done }
-    invariant every other: Room {
-      if Int(other) < done and @is_open(other) { bookings.any(booking => booking.room == other) }
-    }
-
-    if bookings.size == @travelers() { break }
-    if not @parts.has(room.part()) or @shut.has(room) or @is_unsafe(room) { continue }
-    bookings.push(Booking { room, guest: @turn * 7 + bookings.size, paid: @rent_of(room) })
-  }
-
-  bookings
+  offered = @open_rooms()
+  List.filled_by(min(@travelers(), offered.size), i => Booking {
+    room: offered[i],
+    guest: @turn * 7 + i,
+    paid: @rent_of(offered[i]),
+  })
 }

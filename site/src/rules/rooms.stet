@@ -5,7 +5,7 @@ pub type Bay = Int where 0 <= it < 8
 pub type Storey = top | first | ground
 pub type Rent = Int where 1 <= it <= 100
 
-// The rooms are listed from the dearest down, which is the order in which guests take them.
+// The rooms are listed from the dearest down. Guests take rooms of equal rent in this order.
 pub table Room | label: Str    | bay: Bay | storey: Storey | rent: Rent {
   suite        | "Royal Suite" | 4        | :top           | 24
   heron        | "Heron"       | 3        | :top           | 13
