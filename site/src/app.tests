@@ -32,6 +32,17 @@ test "a scissor beam that's left to sag drips from its middle, on the Royal Suit
   expect tab.texts(css(".wet .name")).has("Royal Suite")
 }
 
+test "a west heel that's left to sag drips from its foot, on Otter" {
+  tab = resume(players.play(:idler, 1871, seasons: 8))
+  tab.click("Inspect the roof £20")
+  expect till(tab) == "£35"
+  expect tab.count(css(`.course[d="M595 53V81L630 104L455 262L385 334"]`)) == 1
+  expect tab.count(css(`.drip[d="M385 334V400"]`)) == 1
+  expect tab.count(css(`.drip[d^="M455 "]`)) == 0
+  at_risk = tab.texts(css(".at-risk .name"))
+  expect at_risk.has("Otter") and at_risk.has("Newt")
+}
+
 test "doing as the welcome says keeps every guest dry on the first night" {
   tab = open_tab("/")
   for place in [

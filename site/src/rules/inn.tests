@@ -12,6 +12,11 @@ test "both rooms under a timber that has rotted through are unsafe" {
   expect inn.rooms().filter(room => inn.is_unsafe(room)) == [:suite, :trout]
 }
 
+test "a west heel that has rotted through closes Otter and Newt" {
+  inn = Inn { ..inherit(1), woodwork: Woodwork([(:west_heel, 100)]) }
+  expect inn.rooms().filter(room => inn.is_unsafe(room)) == [:otter, :newt]
+}
+
 test "a wing's rooms are unsafe when one of its own timbers has rotted through" {
   inn = Inn {
     ..inherit(1),
