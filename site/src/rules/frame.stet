@@ -113,6 +113,9 @@ pub fn Timber.outlet(self, is_sagging: Bool) -> Outlet? {
     min(@top.x, @foot.x) <= middle_of(spot) <= max(@top.x, @foot.x)
   }
 
+  // It has run some way down the timber by then, so none soaks up water that only met its top.
+  claim if result is some(:drip(spot)) { middle_of(spot) != @top.x }
+
   // A timber that sags always drips, and a sound one only does from a foot that leads nowhere.
   claim if is_sagging {
     result is some(:drip(_))
