@@ -101,8 +101,12 @@ pub fn Timber.next(self) -> Timber? {
   steepest
 }
 
-// The spot that a timber drips on once it sags.
-pub fn Timber.sag_spot(self) -> Spot { (Int(@top.x) + @foot.x) / 2 / spot_width }
+// The spot that a timber drips on once it sags. That's the one under its middle, or the downhill
+// one if its middle lies between two.
+pub fn Timber.sag_spot(self) -> Spot {
+  middle = (Int(@top.x) + @foot.x) / 2
+  if @foot.x < @top.x { (middle - 1) / spot_width } else { middle / spot_width }
+}
 
 pub type Outlet = gutter | drip(Spot)
 

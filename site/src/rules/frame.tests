@@ -40,9 +40,11 @@ test "the gutters are at the four eaves, and nowhere else" {
   expect feet.sorted() == [0, 140, 980, 1120]
 }
 
-test "a sagging timber drips on the spot under its middle, or the east one if that's between two" {
+test "a sagging timber drips on the spot under its middle, or the downhill one of two" {
   for timber in Timber.all {
     middle = (Int(timber.top.x) + timber.foot.x) / 2
-    expect timber.outlet(true) is some(:drip(spot)) and 70 * spot <= middle < 70 * spot + 70
+    under = List.filled_by(spot_count, it => it).filter(it => 70 * it <= middle <= 70 * it + 70)
+    downhill = under.min_by(it => (70 * it + 35 - timber.foot.x).abs())
+    expect timber.outlet(true) is some(:drip(spot)) and downhill == spot
   }
 }

@@ -27,10 +27,13 @@ test "undo stops at a night or an inspection" {
 const sample_save: Str = embed "sample_save.json"
 
 // A save is replayed by today's rules. If a change fails this, it rewrites players' games too.
-test "a game that an earlier release saved keeps all of its moves, and ends as it did" {
+test "a game that an earlier release saved goes as it did, until its west heel sags" {
   diary = json.decode<Diary>(sample_save)
   var game = Diary { seed: diary.seed }.replay()
-  for move in diary.moves { expect game.play(move) }
-  expect (game.inn.turn, game.inn.cash) == (28, -121)
+  refused = diary.moves.count(move => not game.play(move))
+  expect game.books[..7].map(it => it.cash) == [111, 158, 192, 226, 248, 306, 326]
+
+  // Its bucket is then under the heel's top, and the refunds leave too little for the repairs.
+  expect (game.inn.turn, game.inn.cash, refused) == (22, -135, 17)
   expect diary.replay() == game
 }
