@@ -4,12 +4,13 @@ import ../rules/night { Night }
 import ./news
 import ./sums { Sums }
 import ./visitors
-import ./words { pounds }
+import ./words { listed, pounds }
 
 pub view Morning(night: Night) {
   receipts = night.receipts.sorted_by(receipt => -receipt.refund)
   refunded = receipts.count(receipt => receipt.refund > 0)
   accounts = night.accounts
+  ruined = night.ruined_rooms()
 
   <section>
     <h2>
@@ -29,6 +30,9 @@ pub view Morning(night: Night) {
       ]}
     />
     <p class="muted">{reputation_news(night.before.reputation, night.after.reputation)}</p>
+    if not ruined.is_empty() {
+      <p class="ruined alert warning">"The fine furniture in {listed(ruined)} is ruined."</p>
+    }
   </section>
 
   damage = news.of_the_roof(night)

@@ -15,10 +15,11 @@ test "the morning says that Swan's furniture is ruined, but not damp Perch's or 
     == ["Swan", "£17 refund", "Otter", "£10 refund", "Coot", "£8 refund", "Perch", "£6 refund"]
   expect tab.texts(css(".ruined")) == ["The fine furniture in Swan is ruined."]
 
-  // Swan is soaked again, but has nothing left to lose.
+  // The next night soaks both, but Swan has nothing left to lose.
   tab.click("On to summer")
   skip_night(tab)
-  expect tab.texts(css(".ruined")).all(news => not news.contains("Swan"))
+  expect tab.texts(css(".receipts b"))[..2] == ["£13 back of", "£11 back of"]
+  expect tab.texts(css(".ruined")) == ["The fine furniture in Perch is ruined."]
 }
 
 test "furniture that's ruined in a shut room is in the news too, even after a reload" {

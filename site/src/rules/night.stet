@@ -33,6 +33,14 @@ pub fn Night.refunded_rooms(self) -> List<Room> {
   @receipts.filter(receipt => receipt.refund > 0).map(receipt => receipt.booking.room)
 }
 
+// The rooms that lost their fine furniture in this night.
+pub fn Night.ruined_rooms(self) -> List<Room> {
+  // No room's rent falls unless it's one of these.
+  claim every room: Room { result.has(room) == (@after.rent_of(room) < @before.rent_of(room)) }
+
+  Room.all.filter(room => @before.furnished.has(room) and not @after.furnished.has(room))
+}
+
 pub fn pass(before: Inn, weather: Weather) -> Night {
   require before.ending() is none
 
@@ -105,6 +113,12 @@ pub fn pass(before: Inn, weather: Weather) -> Night {
   claim result.after.cash + result.accounts.refunds + before.wages() + before.upkeep()
     == before.cash + result.accounts.rent
   claim result.after.cash >= before.cash - before.wages() - before.upkeep()
+
+  // A soaking ruins fine furniture, whether or not the room is let, and nothing else does.
+  claim every room: Room {
+    result.after.furnished.has(room)
+      == (before.furnished.has(room) and result.after.water.in_room(room) < guests.soaking_pints)
+  }
 
   // Only a porter empties a bucket.
   claim if before.porters == 0 {
