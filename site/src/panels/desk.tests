@@ -1,6 +1,6 @@
-import test_tabs { css, open_tab, wait }
+import test_tabs { BrowserTab, TabStorageArea, css, open_tab, wait }
 import ../rules/players
-import ../visit { figures, resume }
+import ../visit { figures, resume, skip_night, till }
 
 with test_tabs
 
@@ -44,4 +44,63 @@ test "a double tap goes one step too" {
   }
 
   expect tab.is_visible("Skip to morning")
+}
+
+const replayed = "The rules have changed, and your game has been replayed by the new ones."
+
+// As a release with no editions saved it. There isn't enough in the till for the wing.
+const porter_and_wing =
+  `{"seed":1871,"moves":[{"order":"hire_porter"},{"order":{"build":"west_wing"}}]}`
+
+fn open_save(text: Str, area: TabStorageArea = :unsent) -> BrowserTab {
+  tab = open_tab("/")
+  tab.store(area, "diary", text)
+  tab.reload()
+  tab
+}
+
+fn notices(tab: BrowserTab) -> List<Text> { tab.texts(css(".desk .replayed")) }
+
+test "an old save says that a move lapsed, and opening it doesn't alter it" {
+  area = each(TabStorageArea.local, TabStorageArea.unsent)
+  tab = open_save(porter_and_wing, area: area)
+  for _ in 0..2 {
+    expect till(tab) == "£80" and tab.is_visible("1 porter")
+    expect notices(tab) == ["{replayed} 1 move lapsed."]
+    expect tab.stored(area, "diary") == porter_and_wing
+    tab.reload()
+  }
+}
+
+test "Undo passes over a lapsed order, and takes back the last one that was done" {
+  tab = open_save(porter_and_wing)
+  tab.click("Undo")
+  for _ in 0..2 {
+    expect tab.is_visible("0 porters") and tab.is_disabled("Undo") and notices(tab).is_empty()
+    tab.reload()
+  }
+}
+
+test "the verdict says that the nights after the ruin lapsed" {
+  tab = open_save(`{"seed":1871,"moves":[` + List.filled(15, `"open_doors"`).join(",") + `]}`)
+  expect tab.has_text(css(".verdict"), "After 13 seasons you owe £135")
+  expect notices(tab) == ["{replayed} 2 moves lapsed."]
+  tab.click("Inherit it again")
+  expect notices(tab).is_empty()
+}
+
+test "an old save that loses no moves has the notice too, in the morning and then by day" {
+  tab = open_save(`{"seed":1871,"moves":["open_doors"],"has_news":true}`)
+  expect tab.is_visible("3 wet guests") and notices(tab) == [replayed]
+  tab.click("On to summer")
+  tab.reload()
+  expect tab.is_visible("Open for the night") and notices(tab) == [replayed]
+}
+
+test "an old save with no moves never has a notice, and nor has a new game" {
+  tab = if each(true, false) { open_save(`{"seed":1871,"moves":[]}`) } else { open_tab("/") }
+  expect notices(tab).is_empty()
+  skip_night(tab)
+  tab.reload()
+  expect tab.is_visible("3 wet guests") and notices(tab).is_empty()
 }
