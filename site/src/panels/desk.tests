@@ -52,6 +52,8 @@ const replayed = "The rules have changed, and your game has been replayed by the
 const porter_and_wing =
   `{"seed":1871,"moves":[{"order":"hire_porter"},{"order":{"build":"west_wing"}}]}`
 
+const fifteen_nights = `{"seed":1871,"moves":[` + List.filled(15, `"open_doors"`).join(",") + `]}`
+
 fn open_save(text: Str, area: TabStorageArea = :unsent) -> BrowserTab {
   tab = open_tab("/")
   tab.store(area, "diary", text)
@@ -82,7 +84,7 @@ test "Undo passes over a lapsed order, and takes back the last one that was done
 }
 
 test "the verdict says that the nights after the ruin lapsed" {
-  tab = open_save(`{"seed":1871,"moves":[` + List.filled(15, `"open_doors"`).join(",") + `]}`)
+  tab = open_save(fifteen_nights)
   expect tab.has_text(css(".verdict"), "After 13 seasons you owe £135")
   expect notices(tab) == ["{replayed} 2 moves lapsed."]
   tab.click("Inherit it again")
@@ -103,4 +105,31 @@ test "an old save with no moves never has a notice, and nor has a new game" {
   skip_night(tab)
   tab.reload()
   expect tab.is_visible("3 wet guests") and notices(tab).is_empty()
+}
+
+test "an earlier or later edition's notice outlasts all but a move, and any move ends it for good" {
+  set_time_limit(300s)
+  edition = each("", `"edition":9999,`)
+  tab = open_save(porter_and_wing.replace(`"moves"`, edition + `"moves"`))
+  tab.press_in("Swan", "enter")
+  tab.press("?")
+  tab.press("escape")
+  expect notices(tab) == ["{replayed} 1 move lapsed."]
+  tab.reload()
+  expect notices(tab) == ["{replayed} 1 move lapsed."]
+
+  control = each("Hire a porter", "Undo", "Open for the night", "New game")
+  tab.click(control)
+  if control == "New game" { tab.click("Start again") }
+  expect notices(tab).is_empty()
+  tab.reload()
+  expect notices(tab).is_empty()
+  expect tab.stored(:unsent, "diary") is some(saved) and not saved.contains("west_wing")
+}
+
+test "a key that has nothing to do doesn't end the notice" {
+  tab = open_save(fifteen_nights)
+  for key in ["u", "n"] { tab.press(key) }
+  tab.reload()
+  expect notices(tab) == ["{replayed} 2 moves lapsed."]
 }

@@ -24,6 +24,22 @@ test "undo stops at a night or an inspection" {
   expect diary.moves == [barrier]
 }
 
+test "whatever has lapsed, undo goes back to the game before the last order that was done" (
+  diary: Diary,
+) {
+  var game = Diary { seed: diary.seed }.replay()
+  var expected: Game? = none
+  for move in diary.moves {
+    before = game
+    if not game.play(move) { continue }
+    expected = if move is :open_doors | :order(:inspect) { none } else { some(before) }
+  }
+
+  var undone = diary
+  undone.undo()
+  expect diary.can_undo() == (expected is not none) and undone.replay() == (expected else game)
+}
+
 const sample_save: Str = embed "sample_save.json"
 
 // A save is replayed by today's rules. If a change fails this, it rewrites players' games too.
