@@ -20,7 +20,7 @@ var storm_hour: Int? = none
 pub var picked: Thing? = none
 
 // Everyone's first game has the same weather.
-const first_game = Diary { seed: 1871 }
+const first_game = Diary(1871)
 
 // Earlier releases saved the game here. It's only read, and only until the next move.
 live old_diary = storage.slot("diary", first_game)
@@ -37,9 +37,11 @@ pub live phase: Phase = match @storm_hour {
 }
 
 pub live game: Game = @diary.value.replay()
+pub live have_rules_changed = @diary.value.was_played_by_other_rules()
+pub live lapsed_moves = @diary.value.moves.size - @game.moves.size
 pub live is_over = @game.inn.ending() is not none
 pub live takes_orders = @phase == :planning and not @is_over
-pub live can_undo = @phase == :planning and @diary.value.can_undo()
+pub live can_undo = @phase == :planning and @game.diary_undone() is not none
 pub live forecast = night.forecast(@game.inn)
 
 pub live scene: Scene = match (@phase, @game.last_night) {
@@ -57,27 +59,24 @@ pub live books: List<Entry> = if @phase is :storm(_) {
 
 // Every change to the diary goes through this. A tab that was frozen may have missed another's
 // moves, and then it only catches up, and returns false.
-fn save(make_change: pure fn(edit Diary)) -> ignorable Bool {
+fn save(next: Diary) -> ignorable Bool {
   seen = @diary.value
   @diary.change(saved => {
     if saved != seen { return false }
-    make_change(edit saved)
+    saved = next
     true
   })
 }
 
-fn write_down(move: Move) -> ignorable Bool {
-  save(it => {
-    it.moves.push(move)
-    it.has_news = move == :open_doors
-  })
-}
+fn write_down(move: Move) -> ignorable Bool { save(@game.diary_with(move)) }
 
 pub fn order(work: Work) {
   if @takes_orders and work.refusal(@game.inn) is none { write_down(:order(work)) }
 }
 
-pub fn undo() { save(it => it.undo()) }
+pub fn undo() {
+  if @game.diary_undone() is some(earlier) { save(earlier) }
+}
 
 // Setting out buckets is so common that picking a bare spot does it at once.
 pub fn pick(thing: Thing) {
@@ -117,14 +116,13 @@ fn clear_desk() {
 
 pub fn start_again() {
   clear_desk()
-  seed = Random.below(1_000_000)
-  save(it => it = Diary { seed })
+  save(Diary(Random.below(1_000_000)))
 }
 
 pub fn move_on() {
   match @phase {
     :planning => if not @is_over { open_doors() }
     :storm(_) => skip_storm()
-    :morning => save(it => it.has_news = false)
+    :morning => save(Diary { ..@diary.value, has_news: false })
   }
 }

@@ -195,7 +195,7 @@ test "whatever is done in a tab that's behind, it catches up and leaves the save
   // Now that it has caught up, it takes orders again.
   tab.click("Hire a porter")
   expect tab.stored(:unsent, "diary")
-    == json.encode(Diary { ..newer, moves: newer.moves + [:order(:hire_porter)] })
+    == json.encode(Diary(newer.seed, moves: newer.moves + [:order(:hire_porter)]))
 }
 
 test "reloading doesn't lose the morning's receipts" {
@@ -232,8 +232,7 @@ test "at any step of a game, a reload or a new tab comes to what waiting would h
 test "the game is kept where a browser's crash can't take it" {
   tab = open_tab("/")
   tab.click("Hire a porter")
-  expect tab.stored(:unsent, "diary")
-    == json.encode(Diary { seed: 1871, moves: [:order(:hire_porter)] })
+  expect tab.stored(:unsent, "diary") == json.encode(Diary(1871, moves: [:order(:hire_porter)]))
 }
 
 test "a game that an earlier release saved goes on, and doesn't come back once it's given up" {

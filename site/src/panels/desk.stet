@@ -44,12 +44,22 @@ view Onward(label: Text) {
 view Papers() {
   game = session.game
 
+  if session.have_rules_changed { <Replayed lapsed={session.lapsed_moves}/> }
   match (session.phase, game.last_night, game.inn.ending()) {
     (:storm(hour), some(night), _) => <NightWatch night={night} hour={hour}/>
     (:morning, some(night), _) => <Morning night={night}/>
     (_, _, some(ending)) => <Verdict game={game} ending={ending}/>
     else => <Plans inn={game.inn}/>
   }
+}
+
+view Replayed(lapsed: Int) {
+  <section>
+    <p class="replayed alert warning" role="status">
+      "The rules have changed, and your game has been replayed by the new ones."
+      if lapsed > 0 { " {lapsed.with_noun("move", "moves")} lapsed." }
+    </p>
+  </section>
 }
 
 view Plans(inn: Inn) {

@@ -4,27 +4,42 @@ import ./inn { Inn }
 import ./night { Accounts, Night }
 import ./works { Work }
 
+// Add one to this whenever a rule changes, as README.md says.
+pub const todays_edition = 1
+
 pub type Move = order(Work) | open_doors
 
-// `has_news` is true from when a night begins until its morning has been read.
-pub data Diary { seed: Int, moves: List<Move> = [], has_news: Bool = false }
+// `has_news` is true from when a night begins until its morning has been read. `edition` is that
+// of the rules that it was played by, and is 0 in a save from before there were editions.
+pub data Diary { seed: Int, moves: List<Move> = [], has_news: Bool = false, edition: Int = 0 }
 pub Diary is Json
 
-// A night can't be taken back, and nor can what an inspection has shown.
-pub fn Diary.can_undo(self) -> Bool { @moves.last() is some(:order(work)) and work != :inspect }
+// A diary of today's edition.
+pub fn Diary.new(seed: Int, take moves: List<Move> = []) -> Diary {
+  Diary { seed, moves, edition: todays_edition }
+}
 
-pub fn Diary.undo(edit self) {
-  if @can_undo() { _ = @moves.pop() }
+// After a rollback, those may be a later edition's.
+pub fn Diary.was_played_by_other_rules(self) -> Bool {
+  @edition != todays_edition and not @moves.is_empty()
 }
 
 // A season's accounts, what was spent on works before its storm, and the cash after it.
 pub data Entry { accounts: Accounts, works: Int, cash: Int }
 
-pub data Game { inn: Inn, books: List<Entry> = [], last_night: Night? = none, spent: Int = 0 }
+// `moves` has only those that were really done.
+pub data Game {
+  inn: Inn,
+  moves: List<Move> = [],
+  books: List<Entry> = [],
+  last_night: Night? = none,
+  spent: Int = 0,
+}
 
 // Returns false, and does nothing, if the rules refuse the move.
 pub fn Game.play(edit self, move: Move) -> Bool {
   claim result or identical(self, old self)
+  claim if result { @moves == old @moves + [move] }
 
   // A night begins with the inn as it was left, in that season's weather, and the game goes on from
   // it.
@@ -61,11 +76,25 @@ pub fn Game.play(edit self, move: Move) -> Bool {
     }
   }
 
+  @moves.push(move)
   true
 }
 
+// This goes by today's rules, and a move that they refuse lapses.
 pub fn Diary.replay(self) -> Game {
   var game = Game { inn: inn.inherit(@seed) }
   for move in @moves { _ = game.play(move) }
   game
+}
+
+// The diary to save for one more move. Any that had lapsed are gone from it.
+pub fn Game.diary_with(self, move: Move) -> Diary {
+  Diary { ..Diary(@inn.seed, moves: @moves + [move]), has_news: move == :open_doors }
+}
+
+// The diary to save for Undo. A night can't be taken back, and nor can what an inspection has
+// shown.
+pub fn Game.diary_undone(self) -> Diary? {
+  if @moves.last() is none | some(:open_doors) | some(:order(:inspect)) { return none }
+  Diary(@inn.seed, moves: @moves[..@moves.size - 1])
 }

@@ -19,9 +19,21 @@ test "the books explain every pound, whatever is played" (diary: Diary) {
 
 test "undo stops at a night or an inspection" {
   barrier = each(Move.open_doors, Move.order(:inspect))
-  var diary = Diary { seed: 1, moves: [barrier, :order(:hire_porter)] }
-  for _ in 0..2 { diary.undo() }
-  expect diary.moves == [barrier]
+
+  // An inspection is refused until the first year's survey has run out.
+  kept = List.filled(4, Move.open_doors) + [barrier]
+  game = Diary { seed: 1871, moves: kept + [:order(:hire_porter)] }.replay()
+  undone = game.diary_undone() else panic("a porter can be taken back")
+  expect undone.moves == kept and undone.replay().diary_undone() is none
+}
+
+test "a diary whose only order lapsed has nothing to undo" {
+  expect Diary { seed: 0, moves: [:order(:build(:house))] }.replay().diary_undone() is none
+}
+
+test "an inspection that lapsed showed nothing, so undo goes past it" {
+  game = Diary { seed: 1, moves: [:order(:hire_porter), :order(:inspect)] }.replay()
+  expect game.diary_undone() is some(undone) and undone.moves.is_empty()
 }
 
 test "whatever has lapsed, undo goes back to the game before the last order that was done" (
@@ -35,9 +47,16 @@ test "whatever has lapsed, undo goes back to the game before the last order that
     expected = if move is :open_doors | :order(:inspect) { none } else { some(before) }
   }
 
-  var undone = diary
-  undone.undo()
-  expect diary.can_undo() == (expected is not none) and undone.replay() == (expected else game)
+  expect diary.replay().diary_undone().map(it => it.replay()) == expected
+}
+
+test "whatever has lapsed, the next move saves the same game with nothing left to lapse" (
+  diary: Diary,
+  move: Move,
+) {
+  var game = diary.replay()
+  saved = game.diary_with(move)
+  if game.play(move) { expect saved.replay() == game and saved.moves == game.moves }
 }
 
 const sample_save: Str = embed "sample_save.json"

@@ -36,7 +36,9 @@ pub fn Night.refunded_rooms(self) -> List<Room> {
 // The rooms that lost their fine furniture in this night.
 pub fn Night.ruined_rooms(self) -> List<Room> {
   // No room's rent falls unless it's one of these.
-  claim every room: Room { result.has(room) == (@after.rent_of(room) < @before.rent_of(room)) }
+  claim every room: Room {
+    result.has(room) == (@after.rent_of(room) < @before.rent_of(room))
+  }
 
   Room.all.filter(room => @before.furnished.has(room) and not @after.furnished.has(room))
 }

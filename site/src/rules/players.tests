@@ -16,7 +16,7 @@ fn Player.order(edit self, work: Work) {
 }
 
 pub fn play(habit: Habit, seed: Int, seasons: Int = 40) -> Diary {
-  var player = Player { game: Diary { seed }.replay(), diary: Diary { seed } }
+  var player = Player { game: Diary(seed).replay(), diary: Diary(seed) }
   while player.game.inn.ending() is none and player.game.inn.turn < seasons {
     if habit != :idler { player.set_buckets() }
     if habit is :mender | :builder { player.mend() }
