@@ -59,9 +59,39 @@ test "whatever has lapsed, the next move saves the same game with nothing left t
   if game.play(move) { expect saved.replay() == game and saved.moves == game.moves }
 }
 
+// The first is from before there were editions, and ends in rot and ruin. The second is a whole
+// decade by edition 1. Between them, they have every kind of order.
 const sample_save: Str = embed "sample_save.json"
+const sample_decade: Str = embed "sample_decade.json"
 
-// A save is replayed by today's rules. If a change fails this, it rewrites players' games too.
+fn outcome_of(save: Str) -> Text {
+  diary = json.decode<Diary>(save)
+  game = diary.replay()
+  (kept, water) = (game.inn, game.inn.water)
+  [
+    "{diary.moves.size - game.moves.size} lapsed",
+    "{kept.turn} seasons",
+    "till {kept.cash}",
+    "worth {valuation.of(kept).total()}",
+    "rot {kept.timbers().sum(it => Int(kept.woodwork.rot_in(it)))}",
+    "pints {water.caught()}/{water.soaked()}/{water.dried}/{water.drained}",
+  ].join(", ")
+}
+
+// How each edition ends those two, from edition 1 on. Never change a row. If the test below fails,
+// a rule has changed, so add one to `todays_edition`, and add its row.
+const outcomes: List<List<Text>> = [
+  [
+    "17 lapsed, 22 seasons, till -135, worth -2196, rot 1307, pints 1438/184/1224/2126",
+    "0 lapsed, 40 seasons, till 944, worth -1428, rot 919, pints 416/229/1326/5851",
+  ],
+]
+
+test "no rule has changed without a new edition" {
+  expect outcomes.size == todays_edition
+  expect [sample_save, sample_decade].map(save => outcome_of(save)) == outcomes[todays_edition - 1]
+}
+
 test "a game that an earlier release saved goes as it did, until its west heel sags" {
   diary = json.decode<Diary>(sample_save)
   var game = Diary { seed: diary.seed }.replay()
