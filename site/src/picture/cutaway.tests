@@ -42,3 +42,38 @@ test "when zoomed in, the keyboard brings Toad and then West slates 1 into view"
     expect is_in_view(tab, target) and picture(tab).width.round() == width
   }
 }
+
+test "all that the keyboard reaches comes into the frame and the window, at the same zoom" {
+  set_time_limit(300s)
+
+  // The second window is too short to show the whole frame without scrolling.
+  (times, width, height) = each((2, 1280, 800), (1, 800, 400))
+  tab = zoomed_in(times, width: width, height: height)
+  (zoomed_width, focused) = (picture(tab).width.round(), css(".pickable:focus"))
+  for _ in 0..tab.count(css(".pickable")) {
+    tab.press("shift+tab")
+    expect is_in_view(tab, focused) and picture(tab).width.round() == zoomed_width
+    box = tab.bounding_box(focused)
+    expect 0.0 < box.y + box.height / 2.0 < F64(height)
+  }
+}
+
+test "picking a room at the frame's edge by mouse or finger doesn't move the view" {
+  set_time_limit(120s)
+  tab = zoomed_in(1)
+
+  // The keyboard was used last, and the frame cuts off part of Newt.
+  tab.press("tab")
+  expect not is_in_view(tab, role(:button, "Newt"))
+  before = picture(tab)
+  if each(true, false) {
+    tab.point_at(css(".cutaway"), 350.0, 540.0)
+    tab.pointer_down()
+    tab.pointer_up()
+  } else {
+    tab.finger_down(css(".cutaway"), 350.0, 540.0)
+    tab.finger_up()
+  }
+
+  expect tab.texts(css(".closer-look h2")) == ["Newt"] and picture(tab) == before
+}
