@@ -17,6 +17,8 @@ h3 { font-size: 1.15rem }
 small { color: var(--muted-foreground) }
 /* The sky has room for the zoom buttons, and the bottom corner has a bedroom. */
 .zoomable-buttons { inset: 0.5rem 0.5rem auto auto }
+/* The view jumps to the keyboard's focus, so that the page can scroll to where that ends up. */
+.zoomable-picture:has(.pickable:focus-visible) { transition: none }
 
 dialog.roomy { width: min(50rem, 100vw - 1.5rem); max-width: none }
 

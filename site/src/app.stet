@@ -1,5 +1,4 @@
 // The page: the cutaway, and beside it the desk where the innkeeper gives orders.
-import extra/zoomable { Zoomable }
 import widgets/dialog
 import widgets/shortcuts { Command }
 import widgets/tooltips
@@ -9,6 +8,7 @@ import ./panels/gauge { Gauge }
 import ./panels/guide { Guide }
 import ./panels/masthead { Masthead }
 import ./picture/cutaway { Cutaway }
+import ./picture/viewport { Viewport }
 import ./session
 
 type Reading = books | guide
@@ -42,7 +42,7 @@ view Page() {
     <Masthead on.books={@reading = :books} on.guide={@reading = :guide}/>
     <main>
       <div class="stage">
-        <Zoomable label="The inn" most={4.0}><Cutaway scene={session.scene}/></Zoomable>
+        <Viewport><Cutaway scene={session.scene}/></Viewport>
         <Gauge water={session.scene.inn.water}/>
       </div>
       <Desk/>

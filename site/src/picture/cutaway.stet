@@ -10,6 +10,7 @@ import ./landscape { Landscape }
 import ./loft { BucketSpot, Porter }
 import ./roofing { Beam, Slates }
 import ./trickle { Runoff, Trickle }
+import ./viewport
 
 pub view Cutaway(scene: Scene) {
   inn = scene.inn
@@ -92,10 +93,21 @@ view RoomLayer(scene: Scene) {
   }
 }
 
+fn id_of(thing: Thing) -> HtmlName {
+  match thing {
+    :slates(slate) => "slates-{slate.name}"
+    :timber(timber) => "timber-{timber.name}"
+    :room(room) => "room-{room.name}"
+    :spot(spot) => "spot-{spot}"
+    :plot(part) => "plot-{part.name}"
+  }
+}
+
 view Pickable(thing: Thing, label: Str, children: view()) {
   live is_active = session.takes_orders
 
   <g
+    id={id_of(thing)}
     class="pickable"
     role="button"
     tabindex={if @is_active { 0 } else { -1 }}
@@ -103,6 +115,7 @@ view Pickable(thing: Thing, label: Str, children: view()) {
     aria-disabled={not @is_active}
     aria-pressed={session.picked == thing}
     data-tip={label}
+    on.focus={viewport.follow_focus(id_of(thing))}
     on.click={session.pick(thing)}
     on.keydown.enter.prevent={session.pick(thing)}
     on.keydown.space.prevent={session.pick(thing)}

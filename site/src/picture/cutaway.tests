@@ -24,6 +24,12 @@ fn is_in_view(tab: BrowserTab, target: Str) -> Bool {
       or is_within(frame.y, frame.height, box.y, box.height))
 }
 
+fn is_frame_filled(tab: BrowserTab) -> Bool {
+  (box, frame) = (picture(tab), tab.bounding_box(css(".zoomable-frame")))
+  is_within(frame.x, frame.width, box.x, box.width)
+    and is_within(frame.y, frame.height, box.y, box.height)
+}
+
 fn tab_back_to(tab: BrowserTab, target: Str) {
   for _ in 0..tab.count(css(".pickable, button")) {
     tab.press("shift+tab")
@@ -53,6 +59,7 @@ test "all that the keyboard reaches comes into the frame and the window, at the 
   for _ in 0..tab.count(css(".pickable")) {
     tab.press("shift+tab")
     expect is_in_view(tab, focused) and picture(tab).width.round() == zoomed_width
+    expect is_frame_filled(tab)
     box = tab.bounding_box(focused)
     expect 0.0 < box.y + box.height / 2.0 < F64(height)
   }
