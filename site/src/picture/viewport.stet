@@ -20,7 +20,8 @@ pub fn follow_focus(id: Str) {
 
   // Any nearer to an edge than this, and the picture wouldn't fill its frame.
   margin = 0.5 / @zoom.scale
-  @zoom = Zoom(scale: @zoom.scale, x: x.clamp(margin, 1.0 - margin), y: y.clamp(margin, 1.0 - margin))
+  @zoom =
+    Zoom(scale: @zoom.scale, x: x.clamp(margin, 1.0 - margin), y: y.clamp(margin, 1.0 - margin))
 
   // In a short window, the browser has scrolled to where the element was.
   Window.scroll_into_view(id)

@@ -126,7 +126,6 @@ fn Inn.open_rooms(self) -> List<Room> {
 
   spec unsorted = found
   ranked = found.sorted_by(room => (-@rent_of(room), Int(room)))
-  proof permutation_distinct(ranked, unsorted, room => room)
   prove every room: Room { ranked.has(room) == unsorted.has(room) }
   ranked
 }

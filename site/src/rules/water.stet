@@ -172,6 +172,7 @@ pub fn Water.dry(edit self, pints: Pints) {
   @dried += @in_rooms.sum()
   @in_rooms = [0; room_count]
   for i in 0..timber_count {
+    // Each pint that leaves a room or a timber is counted as dried.
     invariant @in_timbers.sum() + @dried == old (@in_timbers.sum() + @in_rooms.sum() + @dried)
 
     lost = min(pints, @in_timbers[i])
