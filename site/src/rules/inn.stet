@@ -1,6 +1,7 @@
 // The inn as it stands between two storms.
 import ./frame { Part, Spot, Timber }
 import ./guests { Booking, Payment, Reputation }
+import ./jobs { Lists }
 import ./roof { Roof, Slate }
 import ./rooms { Room }
 import ./rot { Rot, Woodwork }
@@ -33,6 +34,7 @@ pub data Inn {
   porters: Size = 0,
   shut: List<Room> = [],
   furnished: List<Room> = [],
+  lists: Lists = Lists(),
   // The inn comes with the survey that was made for the will.
   survey_left: Size = survey_seasons,
 }

@@ -240,15 +240,11 @@ fn weathered_roof(inn: Inn, gale: Side?) -> Roof {
 
   var roof = inn.roof
   for slate in inn.slates() {
-    from_wind = if gale == side_of(slate) { 4 + inn.turn / 4 } else { 0 }
+    from_wind = if gale == slate.side() { 4 + inn.turn / 4 } else { 0 }
     roof.batter(slate, u8(1 + from_wind + inn.woodwork.rot_in(slate.rafter) / 25))
   }
 
   roof
-}
-
-fn side_of(slate: Slate) -> Side {
-  if slate.rafter.foot.x < slate.rafter.top.x { :west } else { :east }
 }
 
 fn settle(bookings: [Booking], water: Water) -> List<Receipt> {

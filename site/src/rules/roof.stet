@@ -1,5 +1,6 @@
 // The slates: how they wear, and where the rain gets in.
 import ./frame { Timber }
+import ./weather { Side }
 
 // Each run of slates lies on one rafter, and sheds its rain on the run below it.
 pub table Slate | label: Str           | rafter: Timber {
@@ -22,6 +23,9 @@ pub table Slate | label: Str           | rafter: Timber {
 }
 
 const slate_count = Slate.all.size
+
+// The gale that these slates face.
+pub fn Slate.side(self) -> Side { if @rafter.foot.x < @rafter.top.x { :west } else { :east } }
 
 // The next slates down the slope, or none at the gutter.
 pub fn Slate.below(self) -> Slate? {
