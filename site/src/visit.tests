@@ -18,6 +18,11 @@ pub fn skip_night(tab: BrowserTab) {
   tab.click("Skip to morning")
 }
 
+pub fn next_day(tab: BrowserTab) {
+  skip_night(tab)
+  tab.press("n")
+}
+
 pub fn refurnish(tab: BrowserTab, room: Str) {
   tab.press_in(room, "enter")
   tab.click("Refurnish it £35")

@@ -36,13 +36,17 @@ test "with no porter a bucket is still full next season, and can't be moved" {
   expect tab.is_disabled("Pick it up")
 }
 
-test "new slates end a leak, and then there isn't enough for another" {
+test "there's enough for two runs of slates, and the first ends its leak the next day" {
   tab = open_tab("/")
   tab.press_in("East slates 1", "enter")
-  tab.click("Lay new slates £50")
-  expect till(tab) == "£30" and tab.count(css(".course")) == 3
+  tab.click("Lay new slates £35")
   tab.click("West slates 1")
-  expect tab.is_disabled("Lay new slates £50") and tab.is_visible("There isn't enough in the till.")
+  tab.click("Lay new slates £35")
+  expect till(tab) == "£10" and tab.count(css(".course")) == 4
+  tab.click("West slates 5")
+  expect tab.is_disabled("Lay new slates £35") and tab.is_visible("There isn't enough in the till.")
+  visit.next_day(tab)
+  expect tab.count(css(".course")) == 3
 }
 
 test "a wet timber costs more for a season's delay" {
@@ -54,7 +58,9 @@ test "a wet timber costs more for a season's delay" {
   tab.click("West knee")
   expect tab.has_text(css(".closer-look"), "69% rotten")
   tab.click("Replace the timber £46")
-  expect till(tab) == "£55" and tab.count(css(".sagging")) == 0
+  expect till(tab) == "£55" and tab.count(css(".sagging")) == 1
+  visit.next_day(tab)
+  expect tab.count(css(".sagging")) == 0
 }
 
 test "once the survey is out of date, rot and water are hidden until an inspection" {
@@ -79,9 +85,10 @@ test "shutting one room and refurnishing another changes the takings" {
 }
 
 test "a wing is drawn once it's built" {
-  tab = resume(players.play(:mender, 1871, seasons: 24))
+  tab = resume(players.play(:mender, 1871, seasons: 23))
   tab.click("East wing")
   tab.click("Build the wing £180")
+  visit.next_day(tab)
   expect (tab.count(css(".bedroom")), tab.count(css(".plot"))) == (14, 1)
 }
 

@@ -9,7 +9,7 @@ pub view OrderButton(work: Work, label: Str, hint: Str = "") {
   if refusal == :needless { return }
 
   // A timber's price would give away how far it has rotted.
-  price = if refusal == :not_surveyed { 0 } else { work.price(session.game.inn) }
+  price = if refusal is some(:not_surveyed | :booked) { 0 } else { work.price(session.game.inn) }
   note = refusal?.reason else hint
 
   <div class="order">

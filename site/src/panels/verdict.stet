@@ -33,17 +33,24 @@ pub view Verdict(game: Game, ending: Ending) {
 view Appraisal(inn: Inn) {
   worth = valuation.of(inn)
   rank = valuation.rank_for(worth.total())
+  waiting: List<(Text, Int)> = if inn.lists.waiting.is_empty() {
+    []
+  } else {
+    [("Work that's paid for", worth.paid_work)]
+  }
 
   <small>"Ten years on, the county guide calls it"</small>
   <h2>{rank.title}</h2>
   <Sums
-    lines={[
-      ("In the till", worth.cash),
-      ("{inn.rooms().size} bedrooms", worth.rooms),
-      ("Its good name", worth.good_name),
-      ("Holes and rot", -worth.repairs),
-      ("The inn is worth", worth.total()),
-    ]}
+    lines={
+      [
+        ("In the till", worth.cash),
+        ("{inn.rooms().size} bedrooms", worth.rooms),
+        ("Its good name", worth.good_name),
+      ]
+        + waiting
+        + [("Holes and rot", -worth.repairs), ("The inn is worth", worth.total())]
+    }
   />
   if rank.next() is some(next) {
     <small>"At {pounds(next.least_worth)} it would have been “{next.title}”."</small>

@@ -2,10 +2,11 @@
 import json { Json }
 import ./inn { Inn }
 import ./night { Accounts, Night }
+import ./shift { Shift }
 import ./works { Work }
 
 // Add one to this whenever a rule changes, as README.md says.
-pub const todays_edition = 1
+pub const todays_edition = 2
 
 pub type Move = order(Work) | open_doors
 
@@ -33,6 +34,7 @@ pub data Game {
   moves: List<Move> = [],
   books: List<Entry> = [],
   last_night: Night? = none,
+  last_shift: Shift? = none,
   spent: Int = 0,
 }
 
@@ -41,13 +43,15 @@ pub fn Game.play(edit self, move: Move) -> Bool {
   claim result or identical(self, old self)
   claim if result { @moves == old @moves + [move] }
 
-  // A night begins with the inn as it was left, in that season's weather, and the game goes on from
-  // it.
+  // A night begins with the inn as it was left, in that season's weather, and the men work on what
+  // it leaves. The game goes on from there.
   claim if move == :open_doors { result == (old @inn.ending() is none) }
   claim if move == :open_doors and result {
     @last_night is some(passed)
       and passed == night.pass(old @inn, old @inn.weather())
-      and @inn == passed.after
+      and @last_shift is some(worked)
+      and worked == shift.work(passed.after, passed.weather.gale)
+      and @inn == worked.after
   }
 
   // An order that isn't refused is done, and paid for.
@@ -69,10 +73,12 @@ pub fn Game.play(edit self, move: Move) -> Bool {
     :open_doors => {
       if @inn.ending() is not none { return false }
       passed = night.pass(@inn, @inn.weather())
-      @inn = passed.after
+      worked = shift.work(passed.after, passed.weather.gale)
+      @inn = worked.after
       @books.push(Entry { accounts: passed.accounts, works: @spent, cash: @inn.cash })
       @spent = 0
       @last_night = passed
+      @last_shift = worked
     }
   }
 

@@ -85,6 +85,10 @@ const outcomes: List<List<Text>> = [
     "17 lapsed, 22 seasons, till -135, worth -2196, rot 1307, pints 1438/184/1224/2126",
     "0 lapsed, 40 seasons, till 944, worth -1428, rot 919, pints 416/229/1326/5851",
   ],
+  [
+    "26 lapsed, 18 seasons, till -103, worth -1100, rot 1101, pints 1534/109/888/1115",
+    "55 lapsed, 28 seasons, till -111, worth -822, rot 715, pints 526/220/1023/1029",
+  ],
 ]
 
 test "no rule has changed without a new edition" {
@@ -99,6 +103,6 @@ test "a game that an earlier release saved goes as it did, until its west heel s
   expect game.books[..7].map(it => it.cash) == [111, 158, 192, 226, 248, 306, 326]
 
   // Its bucket is then under the heel's top, and the refunds leave too little for the repairs.
-  expect (game.inn.turn, game.inn.cash, refused) == (22, -135, 17)
+  expect (game.inn.turn, game.inn.cash, refused) == (18, -103, 26)
   expect diary.replay() == game
 }

@@ -29,7 +29,7 @@ pub fn play(habit: Habit, seed: Int, seasons: Int = 40) -> Diary {
 }
 
 // Late games that have, between them, all the kinds of leak that the test below lists.
-pub fn bodged_games() -> List<Diary> { [build_then_bodge(19, 37), build_then_bodge(31, 35)] }
+pub fn bodged_games() -> List<Diary> { [build_then_bodge(19, 38), build_then_bodge(31, 35)] }
 
 // If a change to the rules fails this, choose other seeds above.
 test "the bodged games have leaking wings, sags, and water and patches that reach the gutter" {

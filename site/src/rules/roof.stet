@@ -25,7 +25,9 @@ pub table Slate | label: Str           | rafter: Timber {
 const slate_count = Slate.all.size
 
 // The gale that these slates face.
-pub fn Slate.side(self) -> Side { if @rafter.foot.x < @rafter.top.x { :west } else { :east } }
+pub fn Slate.side(self) -> Side {
+  if @rafter.foot.x < @rafter.top.x { :west } else { :east }
+}
 
 // The next slates down the slope, or none at the gutter.
 pub fn Slate.below(self) -> Slate? {

@@ -1,6 +1,7 @@
 // All that an innkeeper can order between storms, with its price and the reasons to refuse it.
 import ./frame { Part, Spot, Timber }
 import ./inn { Inn, most_porters, survey_seasons }
+import ./jobs { Job }
 import ./roof { Condition, Slate, patch_seasons }
 import ./rooms { Room }
 import ./rot
@@ -23,12 +24,23 @@ pub table Refusal | reason: Str {
   game_over       | "Your time at the inn is over."
   too_dear        | "There isn't enough in the till."
   needless        | "That doesn't need doing."
+  booked          | "It's already booked."
   not_built       | "That wing hasn't been built."
   bucket_heavy    | "It has water in it, and only a porter can carry that down."
   no_beds         | "There are no beds for more porters."
   nothing_to_tar  | "There are no slates left to tar."
-  rafter_sags     | "New slates won't sit on a sagging rafter. Replace that first."
+  rafter_sags     | "New slates won't sit on a sagging rafter. Book the carpenter for that first."
   not_surveyed    | "The carpenter won't cut on a guess. Have the roof inspected first."
+}
+
+// The job that this books, or none if it works at once.
+pub fn Work.job(self) -> Job? {
+  match self {
+    :reslate(slate) => :slates(slate)
+    :replace(timber) => :timber(timber)
+    :build(part) => :wing(part)
+    else => none
+  }
 }
 
 pub fn price_of_bucket(inn: Inn) -> Int {
@@ -37,7 +49,7 @@ pub fn price_of_bucket(inn: Inn) -> Int {
 
 // The slater's prices rise each year, which keeps buckets and tar tempting to the end.
 fn price_to_reslate(condition: Condition, year: Int) -> Int {
-  30 + 10 * Int(condition.hole) + 4 * year
+  15 + 10 * Int(condition.hole) + 4 * year
 }
 
 pub fn Work.price(self, inn: Inn) -> Int {
@@ -56,12 +68,15 @@ pub fn Work.price(self, inn: Inn) -> Int {
 pub fn Work.refusal(self, inn: Inn) -> Refusal? {
   if inn.ending() is not none { return :game_over }
   if not inn.parts.has(@part()) { return :not_built }
+  if @job() is some(job) and inn.lists.has(job) { return :booked }
   if @is_needless(inn) { return :needless }
   match self {
     :lift_bucket(spot) if inn.water.in_bucket(spot) > 0 => :bucket_heavy
     :hire_porter if inn.porters >= most_porters => :no_beds
     :patch(slate) if inn.roof.condition(slate) == :gone => :nothing_to_tar
-    :reslate(slate) if inn.woodwork.sags(slate.rafter) => :rafter_sags
+    :reslate(slate)
+      if inn.woodwork.sags(slate.rafter) and not inn.lists.has(:timber(slate.rafter)) =>
+        :rafter_sags
     :replace(timber) if inn.known_rot(timber) is none => :not_surveyed
     else => if @price(inn) > max(0, inn.cash) { :too_dear } else { none }
   }
@@ -104,13 +119,13 @@ pub spec fn Work.is_done(self, before: Inn, after: Inn) -> Bool {
     :hire_porter => after.porters == before.porters + 1
     :dismiss_porter => after.porters == before.porters - 1
     :patch(slate) => after.roof.patch_left(slate) == patch_seasons
-    :reslate(slate) => after.roof.condition(slate) == :tight
+    :reslate(slate) => after.lists.has(:slates(slate))
     :inspect => after.survey_left == survey_seasons
-    :replace(timber) => after.woodwork.rot_in(timber) == 0 and after.water.in_timber(timber) == 0
+    :replace(timber) => after.lists.has(:timber(timber))
     :shut(room) => after.shut.has(room)
     :reopen(room) => not after.shut.has(room)
     :furnish(room) => after.rent_of(room) > before.rent_of(room)
-    :build(part) => after.parts.has(part)
+    :build(part) => after.lists.has(:wing(part))
   }
 }
 
@@ -139,7 +154,8 @@ pub fn Work.carry_out(self, edit inn: Inn) {
   }
 
   if @refusal(inn) is some(refusal) { fail refusal }
-  inn.cash -= @price(inn)
+  price = @price(inn)
+  inn.cash -= price
   match self {
     :place_bucket(spot) => {
       inn.buckets.push(spot)
@@ -152,15 +168,12 @@ pub fn Work.carry_out(self, edit inn: Inn) {
     :hire_porter => inn.porters += 1
     :dismiss_porter => inn.porters -= 1
     :patch(slate) => inn.roof.patch(slate)
-    :reslate(slate) => inn.roof.reslate(slate)
+    :reslate(slate) => inn.lists.book(:slates(slate), price)
     :inspect => inn.survey_left = survey_seasons
-    :replace(timber) => {
-      inn.woodwork.replace(timber)
-      inn.water.dry_out(timber)
-    }
+    :replace(timber) => inn.lists.book(:timber(timber), price)
     :shut(room) => inn.shut.push(room)
     :reopen(room) => inn.shut.retain(other => other != room)
     :furnish(room) => inn.furnished.push(room)
-    :build(part) => inn.parts.push(part)
+    :build(part) => inn.lists.book(:wing(part), price)
   }
 }

@@ -1,12 +1,14 @@
 import ./night
+import ./shift
 
 fn with_cash(cash: Int) -> Inn { Inn { ..inn.inherit(1), cash } }
 
 test "a repair can take the last pound, but no more" {
-  expect Work.reslate(:west_1).refusal(with_cash(49)) == :too_dear
-  var mended = with_cash(50)
+  expect Work.reslate(:west_1).refusal(with_cash(34)) == :too_dear
+  var mended = with_cash(35)
   Work.reslate(:west_1).carry_out(edit mended)
-  expect (mended.cash, mended.roof.condition(:west_1)) == (0, :tight)
+  expect (mended.cash, mended.roof.condition(:west_1)) == (0, :broken)
+  expect shift.work(mended, none).after.roof.condition(:west_1) == :tight
 }
 
 test "an inn that's in debt can still do what's free" {
@@ -17,6 +19,11 @@ test "an inn that's in debt can still do what's free" {
 test "nothing is paid for twice" (work: Work) {
   var rich = Inn { ..with_cash(1000), survey_left: each(0, 1) }
   work.carry_out(edit rich) catch _ { return }
+  if work.job() is not none {
+    expect work.refusal(rich) == :booked
+    rich = shift.work(rich, none).after
+  }
+
   if work != :hire_porter { expect work.refusal(rich) is :needless | :not_surveyed }
 }
 
@@ -45,22 +52,29 @@ test "only a crack or a break can be patched, so tar can't keep a roof going for
   expect Work.patch(:west_3).refusal(mixed) == :nothing_to_tar
 }
 
-test "slates can't be laid on a sagging rafter" {
-  sagging = Inn { ..with_cash(100), woodwork: rot.Woodwork([(:west_1, 60)]) }
+test "slates can't be booked on a sagging rafter until that rafter is" {
+  var sagging = Inn { ..with_cash(100), woodwork: rot.Woodwork([(:west_1, 60), (:west_knee, 10)]) }
   expect Work.reslate(:west_1).refusal(sagging) == :rafter_sags
+  Work.replace(:west_knee).carry_out(edit sagging)
+  expect Work.reslate(:west_1).refusal(sagging) == :rafter_sags
+  Work.replace(:west_1).carry_out(edit sagging)
+  expect Work.reslate(:west_1).refusal(sagging) is none
 }
 
 test "a wing adds two bedrooms, and nothing can be done there until it's built" {
   var rich = with_cash(1000)
   expect Work.furnish(:willow).refusal(rich) == :not_built
   Work.build(:west_wing).carry_out(edit rich)
+  expect (rich.rooms().size, rich.slates().size, rich.upkeep()) == (12, 12, 40)
+  expect Work.furnish(:willow).refusal(rich) == :not_built
+  rich = shift.work(rich, none).after
   expect rich.rooms().size == 14 and Work.furnish(:willow).refusal(rich) is none
   expect Work.place_bucket(15).refusal(rich) == :not_built
 }
 
 test "slates and upkeep cost more each year" {
   later = Inn { ..with_cash(0), turn: 9 }
-  expect (Work.reslate(:west_1).price(later), later.upkeep()) == (58, 46)
+  expect (Work.reslate(:west_1).price(later), later.upkeep()) == (43, 46)
 }
 
 test "there are beds for four porters" {
@@ -78,6 +92,7 @@ test "a new timber is sound and dry, and the old one's water counts as dried" {
   var wet = night.pass(with_cash(100), with_cash(100).weather().at_its_worst()).after
   expect (wet.water.in_timber(:west_knee), wet.water.dried) == (8, 0)
   Work.replace(:west_knee).carry_out(edit wet)
+  wet = shift.work(wet, none).after
   expect (wet.water.in_timber(:west_knee), wet.water.dried) == (0, 8)
   expect wet.woodwork.rot_in(:west_knee) == 0
 }
