@@ -46,4 +46,8 @@ pub fn Lists.book(edit self, job: Job, paid: Int) {
   @waiting.push(Booked { job, paid })
 }
 
+pub fn Lists.put_first(edit self, job: Job) {
+  @waiting = @waiting.filter(it => it.job == job) + @waiting.filter(it => it.job != job)
+}
+
 pub fn Lists.cross_off(edit self, job: Job) { @waiting.retain(booked => booked.job != job) }

@@ -19,6 +19,7 @@ pub type Work =
   | reopen(Room)
   | furnish(Room)
   | build(Part)
+  | do_next(Job)
 
 pub table Refusal | reason: Str {
   game_over       | "Your time at the inn is over."
@@ -55,7 +56,7 @@ fn price_to_reslate(condition: Condition, year: Int) -> Int {
 pub fn Work.price(self, inn: Inn) -> Int {
   match self {
     :place_bucket(_) => price_of_bucket(inn)
-    :lift_bucket(_) | :hire_porter | :dismiss_porter | :shut(_) | :reopen(_) => 0
+    :lift_bucket(_) | :hire_porter | :dismiss_porter | :shut(_) | :reopen(_) | :do_next(_) => 0
     :patch(_) => 6
     :reslate(slate) => price_to_reslate(inn.roof.condition(slate), inn.years_kept())
     :inspect => 20
@@ -89,7 +90,7 @@ fn Work.part(self) -> Part {
     :patch(slate) | :reslate(slate) => slate.rafter.part
     :replace(timber) => timber.part
     :shut(room) | :reopen(room) | :furnish(room) => room.part()
-    :hire_porter | :dismiss_porter | :inspect | :build(_) => :house
+    :hire_porter | :dismiss_porter | :inspect | :build(_) | :do_next(_) => :house
   }
 }
 
@@ -108,6 +109,7 @@ fn Work.is_needless(self, inn: Inn) -> Bool {
     :reopen(room) => not inn.shut.has(room)
     :furnish(room) => inn.furnished.has(room)
     :build(part) => inn.parts.has(part)
+    :do_next(job) => inn.lists.ahead_of(job) is none | some(0)
   }
 }
 
@@ -126,6 +128,7 @@ pub spec fn Work.is_done(self, before: Inn, after: Inn) -> Bool {
     :reopen(room) => not after.shut.has(room)
     :furnish(room) => after.rent_of(room) > before.rent_of(room)
     :build(part) => after.lists.has(:wing(part))
+    :do_next(job) => after.lists.ahead_of(job) == 0
   }
 }
 
@@ -175,5 +178,6 @@ pub fn Work.carry_out(self, edit inn: Inn) {
     :reopen(room) => inn.shut.retain(other => other != room)
     :furnish(room) => inn.furnished.push(room)
     :build(part) => inn.lists.book(:wing(part), price)
+    :do_next(job) => inn.lists.put_first(job)
   }
 }

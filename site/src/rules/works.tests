@@ -96,3 +96,25 @@ test "a new timber is sound and dry, and the old one's water counts as dried" {
   expect (wet.water.in_timber(:west_knee), wet.water.dried) == (0, 8)
   expect wet.woodwork.rot_in(:west_knee) == 0
 }
+
+test "Do this next is free, even in debt, and leaves the rest of both lists in order" {
+  var busy = with_cash(1000)
+  for work in [
+    Work.reslate(:west_1), :replace(:prop), :reslate(:west_5), :build(:east_wing),
+    :reslate(:east_4),
+  ] {
+    work.carry_out(edit busy)
+  }
+
+  busy.cash = -5
+  Work.do_next(:slates(:east_4)).carry_out(edit busy)
+  expect busy.cash == -5
+  expect busy.lists.of(:slater).map(it => (it.job.label(), it.paid))
+    == [("East slates 4", 25), ("West slates 1", 35), ("West slates 5", 35)]
+  expect busy.lists.of(:carpenter).map(it => it.job) == [:timber(:prop), :wing(:east_wing)]
+
+  // The first two head their lists, and the last isn't booked.
+  for job in [Job.slates(:east_4), :timber(:prop), :slates(:east_1)] {
+    expect Work.do_next(job).refusal(busy) == :needless
+  }
+}
