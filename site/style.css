@@ -8,6 +8,8 @@
   --popover: light-dark(#fdf9ef, #24211e);
   --secondary: light-dark(#f3ead5, #2d2925);
   --water: #4fbdfb;
+  --slater: #f4f7fb;
+  --carpenter: #ffd467;
   --font-heading: "Iowan Old Style", "Palatino Linotype", Palatino, Georgia, "Liberation Serif", serif;
 }
 

@@ -2,6 +2,7 @@
 import json
 import test_tabs { BrowserTab, css, open_tab }
 import ./rules/game { Diary }
+import ./rules/jobs { Trade }
 
 pub fn resume(diary: Diary, browser: Str = "tab") -> BrowserTab {
   tab = open_tab("/", browser: browser)
@@ -26,4 +27,13 @@ pub fn next_day(tab: BrowserTab) {
 pub fn refurnish(tab: BrowserTab, room: Str) {
   tab.press_in(room, "enter")
   tab.click("Refurnish it £35")
+}
+
+pub fn book(tab: BrowserTab, thing: Str, order: Str) {
+  tab.press_in(thing, "enter")
+  tab.click(order)
+}
+
+pub fn listed_for(tab: BrowserTab, trade: Trade) -> List<Text> {
+  tab.texts(css(".for-{trade.name} .job"))
 }

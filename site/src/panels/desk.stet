@@ -4,6 +4,7 @@ import ../rules/inn { Inn }
 import ../session
 import ./closer_look { CloserLook }
 import ./guide { Welcome }
+import ./job_lists { JobLists }
 import ./morning { Morning }
 import ./night_watch { NightWatch }
 import ./staff { Staff }
@@ -76,6 +77,7 @@ view Plans(inn: Inn) {
     <Welcome/>
   }
   <Tonight inn={inn} forecast={session.forecast}/>
+  <JobLists inn={inn}/>
   <Staff inn={inn}/>
 }
 

@@ -35,6 +35,13 @@ pub fn work(dawn: Inn, gale: Side?) -> Shift {
   shift
 }
 
+// What can be seen by day to hold up a job tonight. The carpenter works first, so a rafter that
+// heads his list is no hindrance.
+pub fn foreseen_for(job: Job, today: Inn) -> List<Hindrance> {
+  gale = today.weather().gale
+  hindrances_to(job, gale, work(today, gale).after)
+}
+
 fn Shift.finish(edit self, job: Job) {
   @finished.push(job)
   @after.lists.cross_off(job)
