@@ -7,7 +7,7 @@ import ../rules/rooms { Room }
 import ../rules/rot { Rot }
 import ../rules/water { bucket_pints }
 import ../session { Thing }
-import ./order_button { OrderButton }
+import ./order_button { BookingButton, OrderButton }
 import ./words { listed, pounds }
 
 // This takes the focus when it appears, which also scrolls it into view.
@@ -59,7 +59,7 @@ view AtSlates(slate: Slate, inn: Inn) {
       " The patch will hold for {inn.roof.patch_left(slate).with_noun("night", "nights")}."
     }
   </p>
-  <OrderButton work={:reslate(slate)} label="Lay new slates"/>
+  <BookingButton work={:reslate(slate)} label="Lay new slates"/>
   <OrderButton
     work={:patch(slate)}
     label="Patch with tar"
@@ -92,7 +92,7 @@ view AtTimber(timber: Timber, inn: Inn) {
     }
     if inn.water.in_timber(timber) > 0 { " It's damp from the last storm." }
   </p>
-  <OrderButton
+  <BookingButton
     work={:replace(timber)}
     label="Replace the timber"
     hint="The further it rots, the more this costs."
@@ -145,5 +145,5 @@ view AtPlot(part: Part) {
     "Its bedrooms, {listed(added)}, let for {pounds(added.sum(room => Int(room.rent)))} together. "
     "It adds {pounds(wing_upkeep)} to the upkeep, and has a roof of its own to look after."
   </p>
-  <OrderButton work={:build(part)} label="Build the wing"/>
+  <BookingButton work={:build(part)} label="Build the wing"/>
 }

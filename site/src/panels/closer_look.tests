@@ -1,6 +1,7 @@
-import test_tabs { css, open_tab }
+import test_tabs { BrowserTab, css, open_tab }
+import ../rules/game { Move }
 import ../rules/players
-import ../visit { resume, skip_night, till }
+import ../visit { book, listed_for, next_day, resume, skip_night, till }
 
 with test_tabs
 
@@ -45,7 +46,7 @@ test "there's enough for two runs of slates, and the first ends its leak the nex
   expect till(tab) == "£10" and tab.count(css(".course")) == 4
   tab.click("West slates 5")
   expect tab.is_disabled("Lay new slates £35") and tab.is_visible("There isn't enough in the till.")
-  visit.next_day(tab)
+  next_day(tab)
   expect tab.count(css(".course")) == 3
 }
 
@@ -59,7 +60,7 @@ test "a wet timber costs more for a season's delay" {
   expect tab.has_text(css(".closer-look"), "69% rotten")
   tab.click("Replace the timber £46")
   expect till(tab) == "£55" and tab.count(css(".sagging")) == 1
-  visit.next_day(tab)
+  next_day(tab)
   expect tab.count(css(".sagging")) == 0
 }
 
@@ -88,7 +89,7 @@ test "a wing is drawn once it's built" {
   tab = resume(players.play(:mender, 1871, seasons: 23))
   tab.click("East wing")
   tab.click("Build the wing £180")
-  visit.next_day(tab)
+  next_day(tab)
   expect (tab.count(css(".bedroom")), tab.count(css(".plot"))) == (14, 1)
 }
 
@@ -105,4 +106,60 @@ test "each timber that has rotted through names just the rooms that it makes uns
     expect Room.all.filter(room => report.contains(room.label))
       == Room.all.filter(room => neglected.is_unsafe(room))
   }
+}
+
+fn first_note(tab: BrowserTab) -> Text { tab.texts(css(".closer-look .order small"))[0] }
+
+test "before a job is paid for, the desk says that it must wait, and behind how many" {
+  wait = "This won't be done before tonight's rain. It joins the"
+  tab = resume(players.play(:bucketeer, 1871, seasons: 4))
+  tab.press_in("West wing", "enter")
+  expect first_note(tab) == "{wait} carpenter's list, with 0 jobs ahead of it."
+  tab.press_in("West knee", "enter")
+  expect first_note(tab).starts_with("{wait} carpenter's list, with 0 jobs ahead of it.")
+  tab.click(css(".closer-look .order button"))
+  tab.press_in("West slates 2", "enter")
+  expect first_note(tab) == "{wait} slater's list, with 0 jobs ahead of it."
+  tab.click("Lay new slates £19")
+  tab.press_in("West slates 3", "enter")
+  expect first_note(tab) == "{wait} slater's list, with 1 job ahead of it."
+}
+
+test "booked slates can't be booked again, but can be patched or moved up" {
+  tab = open_tab("/")
+  book(tab, "West slates 1", "Lay new slates £35")
+  expect till(tab) == "£45" and tab.texts(css(".at-risk .name")).has("Swan")
+  expect tab.texts(css(".closer-look .order button")) == ["Patch with tar £6"]
+  book(tab, "East slates 1", "Lay new slates £35")
+  expect tab.texts(css("p.booked")) == ["Booked and paid for, as number 2 on the slater's list."]
+  tab.click("Do this next")
+  expect tab.texts(css("p.booked")) == ["Booked and paid for, as number 1 on the slater's list."]
+  expect listed_for(tab, :slater) == ["East slates 1 £35", "West slates 1 £35"]
+}
+
+test "a waiting timber goes on rotting, at no further charge" {
+  tab = open_tab("/")
+  book(tab, "West knee", "Replace the timber £42")
+  book(tab, "West scissor beam", "Replace the timber £24")
+  expect tab.has_text(css(".closer-look"), "38% rotten")
+  next_day(tab)
+  expect tab.texts(css(".gauge :is(strong, li)"))
+    == ["126 pints have got in", "0 caught", "118 soaked up", "8 dried", "0 drained away"]
+  tab.press_in("West knee", "enter")
+  expect tab.has_text(css(".closer-look"), "Sound oak.")
+  tab.press_in("West scissor beam", "enter")
+  expect tab.has_text(css(".closer-look"), "43% rotten")
+  expect listed_for(tab, :carpenter) == ["West scissor beam £24"]
+  next_day(tab)
+  tab.press_in("West scissor beam", "enter")
+  expect tab.has_text(css(".closer-look"), "Sound oak.") and till(tab) == "£56"
+}
+
+test "a waiting timber doesn't give its rot away once the survey is out of date" {
+  var diary = players.play(:bucketeer, 1871, seasons: 3)
+  diary.moves += [Move.order(:replace(:west_knee)), :order(:replace(:prop)), :open_doors]
+  tab = resume(diary)
+  tab.press_in("Uncle's prop", "enter")
+  expect tab.has_text(css(".closer-look"), "It looks well enough from here.")
+  expect tab.count(css("p.booked")) == 1 and not tab.has_text(css(".closer-look"), "£")
 }
