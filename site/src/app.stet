@@ -43,7 +43,7 @@ view Page() {
     <main>
       <div class="stage">
         <Viewport><Cutaway scene={session.scene}/></Viewport>
-        <Gauge water={session.scene.inn.water}/>
+        <Gauge water={session.counted.water}/>
       </div>
       <Desk/>
     </main>

@@ -2,6 +2,7 @@
 import storage
 import ./rules/frame { Part, Spot, Timber }
 import ./rules/game { Diary, Entry, Game, Move }
+import ./rules/inn { Inn }
 import ./rules/night
 import ./rules/roof { Slate }
 import ./rules/rooms { Room }
@@ -49,6 +50,9 @@ pub live scene: Scene = match (@phase, @game.last_night) {
   (:morning, some(last)) => at_dawn(last)
   else => if @is_over { at_the_end(@game.inn) } else { by_day(@game.inn, @forecast) }
 }
+
+// The till and the water aren't counted until the morning, so that they don't give the night away.
+pub live counted: Inn = if @phase is :storm(_) { @scene.inn } else { @game.inn }
 
 // A night is left out of the books until the morning, so that they don't give it away.
 pub live books: List<Entry> = if @phase is :storm(_) {

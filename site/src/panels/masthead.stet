@@ -7,9 +7,7 @@ import ./words { pounds }
 
 pub view Masthead(on.books, on.guide) {
   turn = min(session.scene.inn.turn, season_count - 1)
-
-  // The till isn't counted until the morning, so that it doesn't give the night away.
-  counted = if session.phase is :storm(_) { session.scene.inn } else { session.game.inn }
+  counted = session.counted
 
   <header>
     <h1>"The Inn of Buckets"</h1>

@@ -1,12 +1,13 @@
 // The reckoning in the morning.
 import ../rules/guests { Receipt }
 import ../rules/night { Night }
+import ../rules/shift { Shift }
 import ./news
 import ./sums { Sums }
 import ./visitors
 import ./words { listed, pounds }
 
-pub view Morning(night: Night) {
+pub view Morning(night: Night, shift: Shift) {
   receipts = night.receipts.sorted_by(receipt => -receipt.refund)
   refunded = receipts.count(receipt => receipt.refund > 0)
   accounts = night.accounts
@@ -41,6 +42,15 @@ pub view Morning(night: Night) {
     <section>
       <h3>"Up in the roof"</h3>
       <p class="damage">{damage.join(" ")}</p>
+    </section>
+  }
+
+  work = news.of_the_work(shift)
+
+  if not work.is_empty() {
+    <section>
+      <h3>"The slater and the carpenter"</h3>
+      for line in work { <p class="work">{line}</p> }
     </section>
   }
   if not receipts.is_empty() { <Receipts receipts={receipts}/> }

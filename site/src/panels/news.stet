@@ -1,7 +1,8 @@
 // What a night brought, in words.
 import ../rules/night { Night }
 import ../rules/rot
-import ./words { listed }
+import ../rules/shift { Shift }
+import ./words { listed, reasons }
 
 pub fn of_the_hour(night: Night, hour: Int) -> Text {
   now = night.storm.hours[hour].water
@@ -37,4 +38,11 @@ pub fn of_the_roof(night: Night) -> List<Text> {
   }
 
   news
+}
+
+pub fn of_the_work(shift: Shift) -> List<Text> {
+  shift.finished.map(job => "The {job.trade().name} finished {job.label()}.")
+    + shift.passed_over.map(
+      delay => "The slater passed over {delay.job.label()}, because of {reasons(delay.hindrances)}."
+    )
 }

@@ -1,6 +1,6 @@
 import test_tabs { css, open_tab }
 import ../rules/players
-import ../visit { figures, resume, skip_night, till }
+import ../visit { book, figures, resume, skip_night, till }
 
 with test_tabs
 
@@ -29,6 +29,30 @@ test "the fortieth night ends in a valuation" {
   // Sixteen refurnished bedrooms let for £225, and the inn's reputation is 100.
   expect tab.texts(css(".sums dd"))
     == [cash, 1575, 300, -repairs, cash + 1875 - repairs].map(pounds)
+}
+
+test "the men work after the fortieth night, and a job that still waits is valued at its cost" {
+  diary = players.play(:mender, 1871, seasons: 39)
+  today = diary.replay().inn
+  expect today.lists.waiting.is_empty() and today.cash > 500 and today.parts == [:house]
+  tab = resume(diary)
+  tab.click("Inspect the roof £20")
+  book(tab, "East strut", css(".closer-look .order button"))
+  book(tab, "East wing", "Build the wing £180")
+  skip_night(tab)
+  expect tab.texts(css(".work")) == ["The carpenter finished East strut."]
+  tab.click("Close the books")
+  expect tab.texts(css(".sums dt")) == [
+    "In the till",
+    "12 bedrooms",
+    "Its good name",
+    "Work that's paid for",
+    "Holes and rot",
+    "The inn is worth",
+  ]
+  sums = tab.texts(css(".sums dd"))
+    .filter_map(it => it.replace("−", "-").replace("£", "").replace(",", "").to_int())
+  expect sums[3] == 180 and sums[..5].sum() == sums[5]
 }
 
 test "the last words add up the whole game" {
