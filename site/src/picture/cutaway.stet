@@ -8,6 +8,7 @@ import ./bedroom { Bedroom }
 import ./house
 import ./landscape { Landscape }
 import ./loft { BucketSpot, Porter }
+import ./marks { Marks }
 import ./roofing { Beam, Slates }
 import ./trickle { Runoff, Trickle }
 import ./viewport
@@ -28,11 +29,15 @@ pub view Cutaway(scene: Scene) {
       has_rainbow={scene.has_rainbow}
     />
     <house.Walls parts={inn.parts}/>
+    for booked in inn.lists.waiting {
+      if booked.job is :wing(part) { <house.Scaffolding part={part}/> }
+    }
     <RoofLayer scene={scene}/>
     <WaterLayer scene={scene}/>
     <LoftLayer scene={scene}/>
     <RoomLayer scene={scene}/>
     <house.Floors parts={inn.parts}/>
+    <Marks scene={scene}/>
   </svg>
 }
 
@@ -40,7 +45,7 @@ view RoofLayer(scene: Scene) {
   inn = scene.inn
 
   for slate in inn.slates() {
-    <Pickable thing={:slates(slate)} label={slate.label}>
+    <Pickable thing={:slates(slate)} label={slate.label} note={marks.describe(scene, :slates(slate))}>
       <Slates
         slate={slate}
         condition={inn.roof.condition(slate)}
@@ -50,7 +55,7 @@ view RoofLayer(scene: Scene) {
     </Pickable>
   }
   for timber in inn.timbers() {
-    <Pickable thing={:timber(timber)} label={timber.label}>
+    <Pickable thing={:timber(timber)} label={timber.label} note={marks.describe(scene, :timber(timber))}>
       <Beam
         timber={timber}
         known_rot={inn.known_rot(timber)}
@@ -89,7 +94,7 @@ view RoomLayer(scene: Scene) {
     </Pickable>
   }
   for part in Part.all.filter(part => not scene.inn.parts.has(part) and scene.time == :day) {
-    <Pickable thing={:plot(part)} label={part.label}><house.Plot part={part}/></Pickable>
+    <Pickable thing={:plot(part)} label={part.label} note={marks.describe(scene, :wing(part))}><house.Plot part={part}/></Pickable>
   }
 }
 
@@ -103,7 +108,7 @@ fn id_of(thing: Thing) -> HtmlName {
   }
 }
 
-view Pickable(thing: Thing, label: Str, children: view()) {
+view Pickable(thing: Thing, label: Str, children: view(), note: Text? = none) {
   live is_active = session.takes_orders
 
   <g
@@ -112,6 +117,7 @@ view Pickable(thing: Thing, label: Str, children: view()) {
     role="button"
     tabindex={if @is_active { 0 } else { -1 }}
     aria-label={label}
+    aria-description={note}
     aria-disabled={not @is_active}
     aria-pressed={session.picked == thing}
     data-tip={label}

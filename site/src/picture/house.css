@@ -24,3 +24,4 @@
 
 .plot { fill: #ffffff1f; stroke: var(--highlight, #fffc); stroke-width: 2; stroke-dasharray: 7 6 }
 .plan { fill: white; font-size: 15px; font-weight: 600; text-anchor: middle }
+.poles { fill: none; stroke: #d9b273; stroke-width: 5; stroke-linecap: round; stroke-linejoin: round }

@@ -1,0 +1,5 @@
+.marks { pointer-events: none; font-weight: 700; text-anchor: middle }
+.mark rect { stroke: #24170e; stroke-width: 2 }
+.mark text { fill: #24170e; font-size: 20px }
+.of-slater rect { fill: var(--slater); rx: 14px }
+.of-carpenter rect { fill: var(--carpenter); rx: 4px }

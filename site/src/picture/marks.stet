@@ -1,0 +1,42 @@
+// What's written over the cutaway: each booked thing's place on its list.
+import ../rules/jobs { Job, Trade }
+import ../rules/roof { Slate }
+import ../rules/scene { Scene }
+
+pub view Marks(scene: Scene) {
+  <g class="marks" aria-hidden="true">
+    for trade in Trade.all {
+      for ahead, booked in scene.inn.lists.of(trade) {
+        (x, y) = spot_for(booked.job)
+
+        <g class="mark of-{trade.name}" transform="translate({x} {y})">
+          <rect x="-14" y="-14" width="28" height="28"/>
+          <text y="7">{ahead + 1}</text>
+        </g>
+      }
+    }
+  </g>
+}
+
+// The same in words, for a screen reader.
+pub fn describe(scene: Scene, job: Job) -> Text? {
+  ahead = try scene.inn.lists.ahead_of(job)
+  "Number {ahead + 1} on the {job.trade().name}'s list."
+}
+
+fn spot_for(job: Job) -> (Int, Int) {
+  match job {
+    :slates(slate) => out_from(slate, 26)
+    // Three tenths of the way down is clear of the other marks, and of where timbers cross.
+    :timber(timber) =>
+      ((7 * timber.top.x + 3 * timber.foot.x) / 10, (7 * timber.top.y + 3 * timber.foot.y) / 10)
+    :wing(part) => (if part == :west_wing { 69 } else { 1051 }, 570)
+  }
+}
+
+// A point in the sky, square to the roof from the middle of these slates.
+fn out_from(slate: Slate, distance: Int) -> (Int, Int) {
+  (top, foot) = (slate.rafter.top, slate.rafter.foot)
+  sideways = if slate.side() == :west { -distance / 2 } else { distance / 2 }
+  ((Int(top.x) + foot.x) / 2 + sideways, (Int(top.y) + foot.y) / 2 - 17 - distance * 5 / 6)
+}
