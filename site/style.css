@@ -8,6 +8,10 @@
   --popover: light-dark(#fdf9ef, #24211e);
   --secondary: light-dark(#f3ead5, #2d2925);
   --water: #4fbdfb;
+  --worn-slates: #66726f;
+  --tight-slates: #3f5a8c;
+  --holed-slates: #b5705a;
+  --tar: #141416;
   --slater: #f4f7fb;
   --carpenter: #ffd467;
   --font-heading: "Iowan Old Style", "Palatino Linotype", Palatino, Georgia, "Liberation Serif", serif;

@@ -1,7 +1,7 @@
 /* The page is as wide as it can be with the whole cutaway still in the window. */
 .game {
   --desk-width: 21rem;
-  max-width: max(60rem, (100dvh - 7.75rem) * 1220 / 760 + var(--desk-width) + 3rem);
+  max-width: max(60rem, (100dvh - 9.5rem) * 1220 / 760 + var(--desk-width) + 3rem);
   margin: auto;
   outline: none;
   padding: 0 1rem 0.75rem;

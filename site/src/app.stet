@@ -8,6 +8,7 @@ import ./panels/gauge { Gauge }
 import ./panels/guide { Guide }
 import ./panels/masthead { Masthead }
 import ./picture/cutaway { Cutaway }
+import ./picture/slate_key { SlateKey }
 import ./picture/viewport { Viewport }
 import ./session
 
@@ -43,6 +44,7 @@ view Page() {
     <main>
       <div class="stage">
         <Viewport><Cutaway scene={session.scene}/></Viewport>
+        <SlateKey/>
         <Gauge water={session.counted.water}/>
       </div>
       <Desk/>

@@ -10,6 +10,11 @@ test "the cutaway shows the roof that you inherit" {
   expect (tab.count(css(".slates")), tab.count(css(".slates.is-broken"))) == (12, 3)
 }
 
+test "the cutaway has a key to the slates' colors" {
+  expect open_tab("/").texts(css(".slate-key li"))
+    == ["Tight", "Worn", "Cracked, broken or gone", "Patched"]
+}
+
 test "eight of the twelve bedrooms have guests, and those under the drips are at risk" {
   tab = open_tab("/")
   expect (tab.count(css(".bedroom")), tab.count(css(".guest"))) == (12, 8)

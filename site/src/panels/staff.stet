@@ -33,7 +33,7 @@ pub view Staff(inn: Inn) {
     if inn.is_surveyed() {
       <h3>"The survey holds for {inn.survey_left.with_noun("night", "nights")}"</h3>
       <small>
-        "It shows the rot, the slates that will crack tonight, and where the water will go."
+        "It shows the rot, the wear, the slates that will crack tonight, and where the water will go."
       </small>
     } else {
       <h3>"The survey is out of date"</h3>

@@ -45,7 +45,11 @@ view RoofLayer(scene: Scene) {
   inn = scene.inn
 
   for slate in inn.slates() {
-    <Pickable thing={:slates(slate)} label={slate.label} note={marks.describe(scene, :slates(slate))}>
+    <Pickable
+      thing={:slates(slate)}
+      label={slate.label}
+      note={marks.describe(scene, :slates(slate))}
+    >
       <Slates
         slate={slate}
         condition={inn.roof.condition(slate)}
@@ -55,7 +59,11 @@ view RoofLayer(scene: Scene) {
     </Pickable>
   }
   for timber in inn.timbers() {
-    <Pickable thing={:timber(timber)} label={timber.label} note={marks.describe(scene, :timber(timber))}>
+    <Pickable
+      thing={:timber(timber)}
+      label={timber.label}
+      note={marks.describe(scene, :timber(timber))}
+    >
       <Beam
         timber={timber}
         known_rot={inn.known_rot(timber)}
@@ -94,7 +102,9 @@ view RoomLayer(scene: Scene) {
     </Pickable>
   }
   for part in Part.all.filter(part => not scene.inn.parts.has(part) and scene.time == :day) {
-    <Pickable thing={:plot(part)} label={part.label} note={marks.describe(scene, :wing(part))}><house.Plot part={part}/></Pickable>
+    <Pickable thing={:plot(part)} label={part.label} note={marks.describe(scene, :wing(part))}>
+      <house.Plot part={part}/>
+    </Pickable>
   }
 }
 

@@ -3,3 +3,4 @@
 .mark text { fill: #24170e; font-size: 20px }
 .of-slater rect { fill: var(--slater); rx: 14px }
 .of-carpenter rect { fill: var(--carpenter); rx: 4px }
+.wear { fill: white; stroke: #1f282e; stroke-width: 4; stroke-linejoin: round; paint-order: stroke; font-size: 17px }

@@ -1,13 +1,18 @@
-// What's written over the cutaway: each booked thing's place on its list.
+// What's written over the cutaway: the wear on slates, and each booked thing's place on its list.
 import ../rules/jobs { Job, Trade }
 import ../rules/roof { Slate }
 import ../rules/scene { Scene }
 
 pub view Marks(scene: Scene) {
   <g class="marks" aria-hidden="true">
+    for slate in scene.measured {
+      (x, y) = out_from(slate, 23)
+
+      <text class="wear" x={x} y={y + 6}>"{scene.inn.roof.wear_of(slate)}%"</text>
+    }
     for trade in Trade.all {
       for ahead, booked in scene.inn.lists.of(trade) {
-        (x, y) = spot_for(booked.job)
+        (x, y) = spot_for(scene, booked.job)
 
         <g class="mark of-{trade.name}" transform="translate({x} {y})">
           <rect x="-14" y="-14" width="28" height="28"/>
@@ -20,13 +25,21 @@ pub view Marks(scene: Scene) {
 
 // The same in words, for a screen reader.
 pub fn describe(scene: Scene, job: Job) -> Text? {
-  ahead = try scene.inn.lists.ahead_of(job)
-  "Number {ahead + 1} on the {job.trade().name}'s list."
+  var notes = List<Text>()
+  if job is :slates(slate) and scene.measured.has(slate) {
+    notes.push("{scene.inn.roof.wear_of(slate)}% worn.")
+  }
+
+  if scene.inn.lists.ahead_of(job) is some(ahead) {
+    notes.push("Number {ahead + 1} on the {job.trade().name}'s list.")
+  }
+
+  if notes.is_empty() { none } else { notes.join(" ") }
 }
 
-fn spot_for(job: Job) -> (Int, Int) {
+fn spot_for(scene: Scene, job: Job) -> (Int, Int) {
   match job {
-    :slates(slate) => out_from(slate, 26)
+    :slates(slate) => out_from(slate, if scene.measured.has(slate) { 54 } else { 26 })
     // Three tenths of the way down is clear of the other marks, and of where timbers cross.
     :timber(timber) =>
       ((7 * timber.top.x + 3 * timber.foot.x) / 10, (7 * timber.top.y + 3 * timber.foot.y) / 10)

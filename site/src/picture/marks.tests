@@ -1,6 +1,8 @@
 import test_tabs { BrowserTab, css, open_tab }
 import ../rules/frame { Timber }
 import ../rules/game { Diary, Move }
+import ../rules/inn
+import ../rules/players
 import ../visit { book, resume, skip_night, till }
 
 fn mark_at(tab: BrowserTab, transform: Str) -> List<Text> {
@@ -25,7 +27,9 @@ test "each booked thing is marked with its place on its own list" with test_tabs
 
 test "no mark covers another, even with everything booked" {
   jobs = Slate.all.map(it => Job.slates(it)) + Timber.all.map(it => Job.timber(it))
-  spots = jobs.map(spot_for)
+  shown = scene.by_day(inn.inherit(1), none)
+  measured = each(List<Slate>(), Slate.all.filter(it => true))
+  spots = jobs.map(job => spot_for(Scene { ..shown, measured }, job))
   for i, (x, y) in spots {
     for (other_x, other_y) in spots[..i] {
       expect (x - other_x).abs() >= 28 or (y - other_y).abs() >= 28
@@ -48,4 +52,30 @@ test "a booked wing is scaffolding, with no rooms or upkeep, until the next day"
   expect tab.has_text(css(".takings"), "11 guests will pay £122. Upkeep and wages come to £65.")
   let_rooms = tab.texts(css(".bedroom:has(.guest) .name"))
   expect let_rooms.has("Willow") and let_rooms.has("Iris")
+}
+
+test "by day, a survey shows the wear on just the slates that are worn" with test_tabs {
+  tab = open_tab("/")
+  expect tab.texts(css(".wear")) == ["33%", "25%", "44%", "28%", "26%", "38%", "30%", "56%"]
+
+  // East slates 6 run from 910 to 980.
+  expect tab.texts(css(".wear[x='956']")) == ["56%"]
+  expect tab.attribute("East slates 6", "aria-description") == "56% worn."
+  book(tab, "West slates 2", "Lay new slates £15")
+  expect tab.attribute("West slates 2", "aria-description")
+    == "33% worn. Number 1 on the slater's list."
+  for control in ["Open for the night", "Skip to morning"] {
+    tab.click(control)
+    expect tab.count(css(".wear")) == 0
+  }
+
+  tab.click("On to summer")
+  expect tab.texts(css(".wear")) == ["26%", "45%", "29%", "27%", "39%", "32%", "57%"]
+}
+
+test "once the survey is out of date, no wear is shown until an inspection" with test_tabs {
+  tab = resume(players.play(:bucketeer, 1871, seasons: 4))
+  expect tab.count(css(".wear, [aria-description]")) == 0
+  tab.click("Inspect the roof £20")
+  expect tab.count(css(".wear")) == tab.count(css(".is-worn")) > 0
 }

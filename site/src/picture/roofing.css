@@ -9,9 +9,9 @@
 .peg { fill: #24170e }
 
 .outline { fill: var(--highlight, transparent); opacity: 0.85 }
-.tiles { fill: #66726f; stroke: #1f282e; stroke-width: 1.5; stroke-linejoin: round }
-.is-tight .tiles { fill: #3f5a8c }
-:is(.is-cracked, .is-broken, .is-gone) .tiles { fill: #b5705a }
-.patch { fill: #141416; stroke: #000 }
+.tiles { fill: var(--worn-slates); stroke: #1f282e; stroke-width: 1.5; stroke-linejoin: round }
+.is-tight .tiles { fill: var(--tight-slates) }
+:is(.is-cracked, .is-broken, .is-gone) .tiles { fill: var(--holed-slates) }
+.patch { fill: var(--tar); stroke: #000 }
 .nails { stroke: #cfd3d6; stroke-width: 2.5; stroke-linecap: round; stroke-dasharray: 0 11.5 }
 .chalk { stroke: #fff; stroke-width: 3; stroke-linecap: round }
