@@ -84,6 +84,22 @@ test "How to play says where a drip lands" {
   )
 }
 
+test "the welcome and How to play explain the waiting, and How to play gives each rank's worth" {
+  tab = open_tab("/")
+  expect tab.has_text(css(".welcome"), "each finish one job a season, after the night's rain")
+  tab.click("How to play")
+  for words in [
+    "New slates join the slater's list",
+    "The carpenter finishes his first job.",
+    "£1,200 to be “A Respectable House”",
+    "£2,500 to be “A Fine Old Inn”",
+    "£4,000 to be “The Pride of the County”",
+    "With less, it's “Still the Inn of Buckets”.",
+  ] {
+    expect tab.has_text(css("dialog"), words)
+  }
+}
+
 test "hurrying past the last night doesn't throw the verdict away" {
   tab = resume(players.play(:idler, 1871, seasons: 12))
   for _ in 0..6 { tab.press("n") }
@@ -104,4 +120,19 @@ test "the page fits a phone, and the cutaway can still be tapped when it's zoome
   tab.tap("Zoom in")
   tab.tap("Bucket over the west side of Royal Suite")
   expect till(tab) == "£77"
+}
+
+test "on a phone, a finger can book two jobs and put the second first" {
+  tab = open_blank_tab()
+  tab.add_touch_screen()
+  tab.resize(390, 800)
+  tab.visit("/")
+  for slates in ["#slates-west_1", "#slates-east_1"] {
+    tab.tap(css(slates))
+    tab.tap("Lay new slates £35")
+  }
+
+  tab.tap("Do this next: East slates 1")
+  expect visit.listed_for(tab, :slater) == ["East slates 1 £35", "West slates 1 £35"]
+  expect not tab.overflows_horizontally(css("html"))
 }

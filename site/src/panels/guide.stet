@@ -4,6 +4,7 @@ import ../rules/guests { soaking_pints }
 import ../rules/inn { overdraft, survey_seasons }
 import ../rules/roof { patch_seasons }
 import ../rules/rot
+import ../rules/valuation { Rank }
 import ../rules/water { bucket_pints }
 import ./dialog_title { DialogTitle }
 import ./words { pounds }
@@ -16,7 +17,8 @@ pub view Welcome() {
     </p>
     <p>
       "Pick a spot under each drip to " <b>"set a bucket"</b> ", and " <b>"hire a porter"</b>
-      " to empty them. Pick any red slates or green timber to " <b>"mend it"</b> "."
+      " to empty them. Pick any red slates or green timber to " <b>"book a repair"</b> ". "
+      "It must wait: the slater and the carpenter each finish one job a season, after the night's rain."
     </p>
   </section>
 }
@@ -44,18 +46,34 @@ pub view Guide(children: view(), on.close) {
         "A patch lasts {patch_seasons} nights, and only moves the leak. The water runs down the roof, over "
         "patches and tight blue slates, and gets in under the first old ones. New slates end a leak."
       </Topic>
+      <Topic title="Waiting for repairs">
+        "New slates join the slater's list, and a timber or a wing the carpenter's. You pay on booking, and "
+        "the thing goes on leaking or rotting while it waits. “Do this next” moves a job to the head of its list, free."
+      </Topic>
+      <Topic title="After each night">
+        "The carpenter finishes his first job. Then the slater finishes the first of his that he can. He passes over "
+        "the side that faced the night's gale, and any rafter that sags, so book a sagging rafter before its slates."
+      </Topic>
       <Topic title="Rot and inspections">
         "Wet timber rots. From {rot.rooted}% it rots even when dry, at {rot.sagging}% it sags and drips, and "
-        "at {rot.rotten}% the rooms below its middle are unsafe. An inspection shows the rot and "
+        "at {rot.rotten}% the rooms below its middle are unsafe. An inspection shows the rot and the wear, and "
         "forecasts the water for {survey_seasons} nights."
       </Topic>
       <Topic title="Guests">
         "A guest whose room gets wet has half the rent back, or all of it from {soaking_pints} pints. Refunds "
         "cost you reputation, which is what brings guests. Once you're turning them away, build a wing."
       </Topic>
+      <Topic title="The county guide">
+        "Jobs that still wait at the end add what you paid for them to the inn's worth. It needs "
+        "{ranks_to_earn()}. With less, it's “{Rank.leaky.title}”."
+      </Topic>
     </div>
     <div class="wide-only">children()</div>
   </dialog.Dialog>
+}
+
+fn ranks_to_earn() -> Text {
+  Rank.all[1..].map(rank => "{pounds(rank.least_worth)} to be “{rank.title}”").join(", or ")
 }
 
 view Topic(title: Str, children: view()) {
