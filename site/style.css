@@ -26,6 +26,11 @@ small { color: var(--muted-foreground) }
 /* The view jumps to the keyboard's focus, so that the page can scroll to where that ends up. */
 .zoomable-picture:has(.pickable:focus-visible) { transition: none }
 
+/* What takes the focus is scrolled clear of the desk's buttons, which stick to the bottom. */
+@media (width < 56rem) {
+  :root { scroll-padding-bottom: 4.25rem }
+}
+
 dialog.roomy { width: min(50rem, 100vw - 1.5rem); max-width: none }
 
 @media (prefers-reduced-motion: reduce) {

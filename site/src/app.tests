@@ -12,7 +12,7 @@ test "the cutaway shows the roof that you inherit" {
 
 test "the cutaway has a key to the slates' colors" {
   expect open_tab("/").texts(css(".slate-key li"))
-    == ["Tight", "Worn", "Cracked, broken or gone", "Patched"]
+    == ["Tight", "Worn (they crack at 60%)", "Cracked, broken or gone", "Patched"]
 }
 
 test "eight of the twelve bedrooms have guests, and those under the drips are at risk" {
@@ -135,4 +135,15 @@ test "on a phone, a finger can book two jobs and put the second first" {
   tab.tap("Do this next: East slates 1")
   expect visit.listed_for(tab, :slater) == ["East slates 1 £35", "West slates 1 £35"]
   expect not tab.overflows_horizontally(css("html"))
+}
+
+test "on a phone, the warning that a job must wait isn't hidden behind the desk's buttons" {
+  set_time_limit(120s)
+  tab = open_blank_tab()
+  tab.add_touch_screen()
+  tab.resize(390, 740)
+  tab.visit("/")
+  tab.tap(css(each("#slates-west_1", "#timber-prop")))
+  note = tab.bounding_box(css(".closer-look p + .order small"))
+  expect 0.0 < note.y and note.y + note.height <= tab.bounding_box(css(".desk footer")).y
 }

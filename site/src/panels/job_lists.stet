@@ -44,7 +44,7 @@ view JobList(trade: Trade, inn: Inn) {
               </button>
             }
             if not hindrances.is_empty() {
-              <small class="held warning">"Held up tonight by {reasons(hindrances)}."</small>
+              <span class="held warning">"Held up tonight by {reasons(hindrances)}."</span>
             }
           </li>
         }

@@ -4,3 +4,8 @@
 .of-slater rect { fill: var(--slater); rx: 14px }
 .of-carpenter rect { fill: var(--carpenter); rx: 4px }
 .wear { fill: white; stroke: #1f282e; stroke-width: 4; stroke-linejoin: round; paint-order: stroke; font-size: 17px }
+
+/* The wear can then be read on a phone without zooming in. */
+@media (max-width: 40rem) {
+  .wear { font-size: 25px }
+}

@@ -39,7 +39,7 @@ pub fn describe(scene: Scene, job: Job) -> Text? {
 
 fn spot_for(scene: Scene, job: Job) -> (Int, Int) {
   match job {
-    :slates(slate) => out_from(slate, if scene.measured.has(slate) { 54 } else { 26 })
+    :slates(slate) => out_from(slate, if scene.measured.has(slate) { 58 } else { 26 })
     // Three tenths of the way down is clear of the other marks, and of where timbers cross.
     :timber(timber) =>
       ((7 * timber.top.x + 3 * timber.foot.x) / 10, (7 * timber.top.y + 3 * timber.foot.y) / 10)
