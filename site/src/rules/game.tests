@@ -12,6 +12,15 @@ test "buckets put off ruin, repairs prevent it, and new rooms pay for themselves
   expect valuation.of(mender).total() < valuation.of(builder).total()
 }
 
+test "buckets alone end in ruin, but surveys, buckets, careful tar and repairs together don't" {
+  set_time_limit(120s)
+  seed = each(1871, 3, 4, 5, 6, 7, 8, 9, 10, 11)
+  expect players.play(:bucketeer, seed).replay().inn.ending() == :ruined
+  careful = players.play_with_care(seed)
+  expect careful.moves.any(move => move is :order(:patch(_)))
+  expect careful.replay().inn.ending() == :survived
+}
+
 test "the books explain every pound, whatever is played" (diary: Diary) {
   game = diary.replay()
   expect game.inn.cash == 80 + game.books.sum(it => it.accounts.profit() - it.works) - game.spent

@@ -28,6 +28,23 @@ pub fn play(habit: Habit, seed: Int, seasons: Int = 40) -> Diary {
   player.diary
 }
 
+// A mender who always keeps a survey, tars what has to wait, and puts sagging rafters first.
+pub fn play_with_care(seed: Int) -> Diary {
+  var player = Player { game: Diary(seed).replay(), diary: Diary(seed) }
+  while player.game.inn.ending() is none {
+    player.order(:inspect)
+    player.set_buckets()
+    player.mend()
+    player.hurry_rafters()
+    player.tar_with_care()
+    player.set_buckets()
+    player.choose_porters()
+    player.open_doors()
+  }
+
+  player.diary
+}
+
 // Late games that have, between them, all the kinds of leak that the test below lists.
 pub fn bodged_games() -> List<Diary> { [build_then_bodge(19, 38), build_then_bodge(31, 35)] }
 
@@ -93,6 +110,24 @@ fn Player.mend(edit self) {
   for timber in @game.inn.timbers() {
     if @game.inn.known_rot(timber) is some(30..) and @game.inn.roof.leaks().size < 3 {
       @order(:replace(timber))
+    }
+  }
+}
+
+fn Player.hurry_rafters(edit self) {
+  for leak in @game.inn.roof.leaks() {
+    if @game.inn.woodwork.sags(leak.hole.rafter) { @order(:do_next(:timber(leak.hole.rafter))) }
+  }
+}
+
+// A patch has to save guests from the water, or send that to the gutter.
+fn Player.tar_with_care(edit self) {
+  for leak in @game.inn.roof.leaks() {
+    var tarred = copy @game.inn
+    tarred.roof.patch(leak.hole)
+    (some(before), some(after)) = (night.forecast(@game.inn), night.forecast(tarred)) else return
+    if after.accounts.refunds < before.accounts.refunds or after.roof.entry_for(leak.hole) is none {
+      @order(:patch(leak.hole))
     }
   }
 }
