@@ -69,9 +69,11 @@ test "whatever has lapsed, the next move saves the same game with nothing left t
 }
 
 // The first is from before there were editions, and ends in rot and ruin. The second is a whole
-// decade by edition 1. Between them, they have every kind of order.
+// decade by edition 1, and the third by edition 2, which ends with jobs still waiting. Between
+// them, they have every kind of order.
 const sample_save: Str = embed "sample_save.json"
 const sample_decade: Str = embed "sample_decade.json"
+const sample_waiting: Str = embed "sample_waiting.json"
 
 fn outcome_of(save: Str) -> Text {
   diary = json.decode<Diary>(save)
@@ -87,8 +89,8 @@ fn outcome_of(save: Str) -> Text {
   ].join(", ")
 }
 
-// How each edition ends those two, from edition 1 on. Never change a row. If the test below fails,
-// a rule has changed, so add one to `todays_edition`, and add its row.
+// How each edition ends those that it had, from edition 1 on. Never change a row. If the test below
+// fails, a rule has changed, so add one to `todays_edition`, and add its row.
 const outcomes: List<List<Text>> = [
   [
     "17 lapsed, 22 seasons, till -135, worth -2196, rot 1307, pints 1438/184/1224/2126",
@@ -97,12 +99,14 @@ const outcomes: List<List<Text>> = [
   [
     "26 lapsed, 18 seasons, till -103, worth -1100, rot 1101, pints 1534/109/888/1115",
     "55 lapsed, 28 seasons, till -111, worth -822, rot 715, pints 526/220/1023/1029",
+    "0 lapsed, 40 seasons, till 1035, worth 2645, rot 335, pints 1558/45/832/512",
   ],
 ]
 
 test "no rule has changed without a new edition" {
   expect outcomes.size == todays_edition
-  expect [sample_save, sample_decade].map(save => outcome_of(save)) == outcomes[todays_edition - 1]
+  expect [sample_save, sample_decade, sample_waiting].map(save => outcome_of(save))
+    == outcomes[todays_edition - 1]
 }
 
 test "a game that an earlier release saved goes as it did, until its west heel sags" {
