@@ -48,7 +48,10 @@ view Papers() {
   if session.have_rules_changed { <Replayed lapsed={session.lapsed_moves}/> }
   match (session.phase, game.last_night, game.inn.ending()) {
     (:storm(hour), some(night), _) => <NightWatch night={night} hour={hour}/>
-    (:morning, some(night), _) if game.last_shift is some(shift) => <Morning night={night} shift={shift}/>
+    (:morning, some(night), _) if game.last_shift is some(shift) => <Morning
+      night={night}
+      shift={shift}
+    />
     (_, _, some(ending)) => <Verdict game={game} ending={ending}/>
     else => <Plans inn={game.inn}/>
   }

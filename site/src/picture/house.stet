@@ -53,8 +53,15 @@ pub view Plot(part: Part) {
 }
 
 pub view Scaffolding(part: Part) {
-  <g class="scaffolding" aria-hidden="true" transform={if part == :west_wing { none } else { some(mirrored) }}>
-    <path class="poles" d="M18 712V452M69 610V430M118 712V408M18 610L69 530L118 610M18 530L69 460L118 530"/>
+  <g
+    class="scaffolding"
+    aria-hidden="true"
+    transform={if part == :west_wing { none } else { some(mirrored) }}
+  >
+    <path
+      class="poles"
+      d="M18 712V452M69 610V430M118 712V408M18 610L69 530L118 610M18 530L69 460L118 530"
+    />
     <path class="poles" d="M18 706L118 668M18 668L118 706"/>
     <path class="oak" d="M6 606h124v8H6ZM6 526h124v8H6ZM6 456h124v8H6Z"/>
   </g>

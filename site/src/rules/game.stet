@@ -1,6 +1,7 @@
 // A whole game. It's kept as a diary of moves, from which all the rest is worked out again.
 import json { Json }
 import ./inn { Inn }
+import ./jobs { Job }
 import ./night { Accounts, Night }
 import ./shift { Shift }
 import ./works { Work }
@@ -38,6 +39,19 @@ pub data Game {
   spent: Int = 0,
 }
 
+spec fn Game.has_just_finished(self, job: Job) -> Bool {
+  @last_shift is some(worked) and worked.finished.has(job)
+}
+
+// Whether the thing that this job would see to is any better than it was.
+spec fn is_improved(job: Job, before: Inn, after: Inn) -> Bool {
+  match job {
+    :slates(slate) => after.roof.wear_of(slate) < before.roof.wear_of(slate)
+    :timber(timber) => after.woodwork.rot_in(timber) < before.woodwork.rot_in(timber)
+    :wing(part) => after.parts.has(part) and not before.parts.has(part)
+  }
+}
+
 // Returns false, and does nothing, if the rules refuse the move.
 pub fn Game.play(edit self, move: Move) -> Bool {
   claim result or identical(self, old self)
@@ -58,6 +72,23 @@ pub fn Game.play(edit self, move: Move) -> Bool {
   claim if move is :order(work) { result == (work.refusal(old @inn) is none) }
   claim if move is :order(work) and result {
     work.is_done(old @inn, @inn) and @inn.cash == old @inn.cash - work.price(old @inn)
+  }
+
+  // Whatever is played, a job that was paid for is either finished or still waiting, and not both.
+  spec is_night = move == :open_doors and result
+  claim every booked in old @inn.lists.waiting {
+    if is_night and @has_just_finished(booked.job) {
+      not @inn.lists.has(booked.job)
+    } else {
+      @inn.lists.waiting.has(booked)
+    }
+  }
+
+  // Nothing gets better but by a job that was paid for, and has now been finished.
+  claim every job: Job {
+    if is_improved(job, old @inn, @inn) {
+      is_night and @has_just_finished(job) and old @inn.lists.has(job)
+    }
   }
 
   // Between nights, nothing is added to the water account or taken off it.

@@ -47,6 +47,12 @@ pub fn Lists.book(edit self, job: Job, paid: Int) {
 }
 
 pub fn Lists.put_first(edit self, job: Job) {
+  require @has(job)
+
+  claim @ahead_of(job) == 0
+  claim @waiting.filter(it => it.job != job) == (old @waiting).filter(it => it.job != job)
+  claim every booked: Booked { @waiting.has(booked) == (old @waiting).has(booked) }
+
   @waiting = @waiting.filter(it => it.job == job) + @waiting.filter(it => it.job != job)
 }
 

@@ -129,6 +129,13 @@ pub fn pass(before: Inn, weather: Weather) -> Night {
     }
   }
 
+  // The night itself mends no slates, builds no wing and finishes no job.
+  claim every slate: Slate {
+    result.after.roof.wear_of(slate) >= before.roof.wear_of(slate)
+  }
+
+  claim result.after.parts == before.parts and result.after.lists == before.lists
+
   // Each night takes a season, in which the timbers rot by the water that it left in them.
   claim result.after.turn == before.turn + 1
   claim result.after.woodwork == before.woodwork.after_season(result.after.water)

@@ -1,7 +1,7 @@
 // All that an innkeeper can order between storms, with its price and the reasons to refuse it.
 import ./frame { Part, Spot, Timber }
 import ./inn { Inn, most_porters, survey_seasons }
-import ./jobs { Job }
+import ./jobs { Booked, Job }
 import ./roof { Condition, Slate, patch_seasons }
 import ./rooms { Room }
 import ./rot
@@ -144,6 +144,24 @@ pub fn Work.carry_out(self, edit inn: Inn) {
   // No work takes water off the account, or empties a bucket.
   claim inn.water.entered == old inn.water.entered and inn.water.carries_on_from(old inn.water)
   claim every spot: Spot { inn.water.in_bucket(spot) == old inn.water.in_bucket(spot) }
+
+  // No order mends anything, or adds a wing. That takes a finished job.
+  claim inn.woodwork == old inn.woodwork and inn.parts == old inn.parts
+  claim every slate: Slate { inn.roof.wear_of(slate) == old inn.roof.wear_of(slate) }
+
+  // A booking joins the end of its list, at what was paid. "Do this next" leaves the rest in order,
+  // and no other order touches the lists.
+  spec waited = old inn.lists.waiting
+  claim if succeeds and @job() is some(job) {
+    inn.lists.waiting == waited + [Booked { job, paid: old inn.cash - inn.cash }]
+  }
+
+  claim if self is :do_next(job) {
+    inn.lists.waiting.filter(it => it.job != job) == waited.filter(it => it.job != job)
+      and every booked: Booked { inn.lists.waiting.has(booked) == waited.has(booked) }
+  } else if @job() is none {
+    inn.lists == old inn.lists
+  }
 
   // No work moves a bucket, or shuts or opens a room, but the one that it names.
   claim every spot: Spot {
