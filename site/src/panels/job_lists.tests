@@ -72,6 +72,13 @@ test "Do this next works by keyboard, and the focus stays in its list" {
   expect tab.is_focused("Do this next: West slates 1")
 }
 
+test "a job can be booked by keyboard, and the focus stays on what was picked" {
+  tab = open_tab("/")
+  tab.press_in("West slates 1", "enter")
+  tab.press_in("Lay new slates £35", "enter")
+  expect listed_for(tab, :slater) == ["West slates 1 £35"] and tab.is_focused(css(".closer-look"))
+}
+
 test "a double click on Do this next doesn't swap the jobs back" {
   tab = two_booked()
   tab.double_click("Do this next: East slates 1")
