@@ -40,7 +40,7 @@ test "a scissor beam that's left to sag drips from its middle, on the Royal Suit
 test "a west heel that's left to sag drips from its foot, on Otter" {
   tab = resume(players.play(:idler, 1871, seasons: 8))
   tab.click("Inspect the roof £20")
-  expect till(tab) == "£35"
+  expect till(tab) == "£36"
   expect tab.count(css(`.course[d="M595 53V81L630 104L455 262L385 334"]`)) == 1
   expect tab.count(css(`.drip[d="M385 334V400"]`)) == 1
   expect tab.count(css(`.drip[d^="M455 "]`)) == 0

@@ -130,8 +130,8 @@ test "a night with two patches and two buckets reads back as it was worked out b
   expect tab.texts(css(".gauge li")) == ["16 caught", "82 soaked up", "0 dried", "28 drained away"]
 
   // Another 13 fall on the Royal Suite, which holds 12, so Trout is only damp.
-  expect tab.texts(css(".wet .notice")) == ["£24 refund", "£4 refund"]
-  expect tab.texts(css(".receipts b")) == ["£24 back of", "£4 back of"]
+  expect tab.texts(css(".wet .notice")) == ["£24 refund", "£2 refund"]
+  expect tab.texts(css(".receipts b")) == ["£24 back of", "£2 back of"]
   expect tab.texts(css(".receipts .number"))[..3] == ["£24", "£8", "£13"]
 }
 

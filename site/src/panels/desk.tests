@@ -85,7 +85,7 @@ test "Undo passes over a lapsed order, and takes back the last one that was done
 
 test "the verdict says that the nights after the ruin lapsed" {
   tab = open_save(fifteen_nights)
-  expect tab.has_text(css(".verdict"), "After 13 seasons you owe £135")
+  expect tab.has_text(css(".verdict"), "After 13 seasons you owe £134")
   expect notices(tab) == ["{replayed} 2 moves lapsed."]
   tab.click("Inherit it again")
   expect notices(tab).is_empty()
@@ -97,6 +97,12 @@ test "an old save that loses no moves has the notice too, in the morning and the
   tab.click("On to summer")
   tab.reload()
   expect tab.is_visible("Open for the night") and notices(tab) == [replayed]
+}
+
+test "a save from edition 2 is replayed with its damp guest refunded by the pint" {
+  // It had £104 in the till, when Swan's three pints cost £7.
+  tab = open_save(`{"seed":1871,"moves":[{"order":{"place_bucket":10}},"open_doors"],"edition":2}`)
+  expect notices(tab) == [replayed] and till(tab) == "£105"
 }
 
 test "an old save with no moves never has a notice, and nor has a new game" {

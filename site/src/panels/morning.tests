@@ -10,9 +10,9 @@ test "the morning says that Swan's furniture is ruined, but not damp Perch's or 
   tab = open_tab("/")
   for room in ["Swan", "Perch"] { refurnish(tab, room) }
   skip_night(tab)
-  expect tab.texts(css(".sums dd"))[..2] == ["£100", "−£41"] and till(tab) == "£29"
+  expect tab.texts(css(".sums dd"))[..2] == ["£100", "−£43"] and till(tab) == "£27"
   expect tab.texts(css(".bedroom:has(.refund) :is(.name, .notice)"))
-    == ["Swan", "£17 refund", "Otter", "£10 refund", "Coot", "£8 refund", "Perch", "£6 refund"]
+    == ["Swan", "£17 refund", "Otter", "£10 refund", "Coot", "£8 refund", "Perch", "£8 refund"]
   expect tab.texts(css(".ruined")) == ["The fine furniture in Swan is ruined."]
 
   // The next night soaks both, but Swan has nothing left to lose.
@@ -114,14 +114,14 @@ test "the slater passes over the side that faced the gale, and comes back to it"
 test "a sagging rafter and its slates are both finished after one night" {
   tab = resume(players.play(:idler, 1871, seasons: 6))
   tab.press_in("West slates 5", "enter")
-  expect till(tab) == "£104" and tab.is_disabled("Lay new slates £49")
+  expect till(tab) == "£105" and tab.is_disabled("Lay new slates £49")
   expect tab.has_text(css(".closer-look"), "New slates won't sit on a sagging rafter.")
   book(tab, "West rafter 5", "Replace the timber £41")
   book(tab, "West slates 5", "Lay new slates £49")
   skip_night(tab)
   expect work_news(tab)
     == ["The carpenter finished West rafter 5.", "The slater finished West slates 5."]
-  expect till(tab) == "−£16"
+  expect till(tab) == "−£15"
 }
 
 test "slates whose rafter begins to sag in the night are passed over, and stay first" {
@@ -136,5 +136,5 @@ test "slates whose rafter begins to sag in the night are passed over, and stay f
   skip_night(tab)
   expect work_news(tab) == passed_over
   tab.press("n")
-  expect listed_for(tab, :slater) == ["West slates 1 £49"] and till(tab) == "£6"
+  expect listed_for(tab, :slater) == ["West slates 1 £49"] and till(tab) == "£7"
 }

@@ -35,11 +35,16 @@ test "a leak over empty rooms is no threat to the guests" {
   expect tab.is_visible("No complaints") and tab.count(css(".bedroom.wet")) > 0
 }
 
-test "the sum counts half of the rent for a room that can only get damp" {
+test "the sum counts £2 a pint, up to the rent, for a room that can only get damp" {
   // At worst, 8 pints overflow Swan's bucket and 8 more miss it. Swan holds 12, and Perch gets 4.
   tab = resume(Diary { seed: 1871, moves: [:order(:place_bucket(10)), :order(:shut(:coot))] })
   expect tab.texts(css(".outlook"))
-    == ["Guests may get wet in Swan, Otter and Perch, for up to £27 in refunds."]
+    == ["Guests may get wet in Swan, Otter and Perch, for up to £30 in refunds."]
+
+  // That was all of Perch's £7. Once it lets for £11, those pints cost their full £8.
+  visit.refurnish(tab, "Perch")
+  expect tab.texts(css(".outlook"))
+    == ["Guests may get wet in Swan, Perch and Otter, for up to £31 in refunds."]
 }
 
 fn rooms_let(tab: BrowserTab) -> List<Text> { tab.texts(css(".bedroom:has(.guest) .name")) }

@@ -41,7 +41,7 @@ test "a booked wing is scaffolding, with no rooms or upkeep, until the next day"
   buckets = [3, 5, 10, 11].map(spot => Move.order(:place_bucket(spot)))
   moves = buckets + List.filled(2, Move.order(:hire_porter)) + List.filled(4, Move.open_doors)
   tab = resume(Diary(1871, moves: moves))
-  expect till(tab) == "£203" and tab.count(css(".scaffolding")) == 0
+  expect till(tab) == "£206" and tab.count(css(".scaffolding")) == 0
   book(tab, "West wing", "Build the wing £180")
   expect tab.count(css(".scaffolding")) == 1 and mark_at(tab, "translate(69 570)") == ["1"]
   expect tab.has_text(css(".takings"), "9 guests will pay £99. Upkeep and wages come to £61.")

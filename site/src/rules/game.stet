@@ -7,7 +7,7 @@ import ./shift { Shift }
 import ./works { Work }
 
 // Add one to this whenever a rule changes, as README.md says.
-pub const todays_edition = 2
+pub const todays_edition = 3
 
 pub type Move = order(Work) | open_doors
 

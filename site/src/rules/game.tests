@@ -101,6 +101,11 @@ const outcomes: List<List<Text>> = [
     "55 lapsed, 28 seasons, till -111, worth -822, rot 715, pints 526/220/1023/1029",
     "0 lapsed, 40 seasons, till 1035, worth 2645, rot 335, pints 1558/45/832/512",
   ],
+  [
+    "24 lapsed, 19 seasons, till -118, worth -1569, rot 1175, pints 1541/157/967/1257",
+    "34 lapsed, 35 seasons, till -137, worth -2268, rot 1127, pints 566/200/1682/3225",
+    "0 lapsed, 40 seasons, till 1038, worth 2648, rot 335, pints 1558/45/832/512",
+  ],
 ]
 
 test "no rule has changed without a new edition" {
@@ -109,13 +114,15 @@ test "no rule has changed without a new edition" {
     == outcomes[todays_edition - 1]
 }
 
-test "a game that an earlier release saved goes as it did, until its west heel sags" {
+test "a game that an earlier release saved goes as it did, until a guest is only damp" {
   diary = json.decode<Diary>(sample_save)
   var game = Diary { seed: diary.seed }.replay()
   refused = diary.moves.count(move => not game.play(move))
-  expect game.books[..7].map(it => it.cash) == [111, 158, 192, 226, 248, 306, 326]
 
-  // Its bucket is then under the heel's top, and the refunds leave too little for the repairs.
-  expect (game.inn.turn, game.inn.cash, refused) == (18, -103, 26)
+  // On the fifth night, Swan's two pints now cost £4, where they cost £7.
+  expect game.books[..7].map(it => it.cash) == [111, 158, 192, 226, 251, 309, 335]
+
+  // Its west heel then sags, and drips past its bucket. The refunds leave too little for repairs.
+  expect (game.inn.turn, game.inn.cash, refused) == (19, -118, 24)
   expect diary.replay() == game
 }

@@ -8,6 +8,8 @@ pub type Payment = Int where it >= 1
 // A room that takes this much water is soaked, and with less it's only damp.
 pub const soaking_pints = 6
 
+pub const refund_per_pint = 2
+
 // `guest` picks the guest's name and looks.
 pub data Booking { room: Room, guest: Size, paid: Payment }
 
@@ -20,15 +22,22 @@ pub type Receipt {
   claim (@refund > 0) == (@pints > 0)
   // It never exceeds what they paid, and nobody is charged more in the morning.
   claim 0 <= @refund <= @booking.paid
-  // A damp night costs the inn half of the rent, rounded up, and a soaking costs all of it.
-  claim if 0 < @pints < soaking_pints { @refund == @booking.paid.ceil_div(2) }
+  // Up to five pints cost the inn £2 each, as far as the rent goes, and more cost all of it.
+  claim if 1 <= @pints <= 5 { @refund == min(2 * @pints, @booking.paid) }
   claim if @pints >= soaking_pints { @refund == @booking.paid }
 
 pub fn Booking.settle(self, pints: Pints) -> Receipt {
   claim result.booking == self and result.pints == pints
 
-  refund = if pints >= soaking_pints { @paid } else if pints > 0 { @paid - @paid / 2 } else { 0 }
+  refund = if pints >= soaking_pints { @paid } else { min(refund_per_pint * pints, @paid) }
   Receipt { booking: self, pints, refund }
+}
+
+// Keeping some of the water out of a room never adds to its refund.
+pub proof fn more_water_never_refunds_less(booking: Booking, less: Pints, more: Pints) {
+  require less <= more
+
+  claim booking.settle(less).refund <= booking.settle(more).refund
 }
 
 pub type Reputation = Int where 0 <= it <= 100

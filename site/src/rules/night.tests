@@ -50,7 +50,7 @@ test "a room that's wet early in the night is refunded, though the rain then sto
   night = pass(inn.inherit(1), Weather { ..steady(), hourly: [2, 0, 0, 0, 0, 0, 0, 0] })
   refunded = night.receipts.filter(it => it.refund > 0)
   expect refunded.map(it => (it.booking.room, it.pints, it.refund))
-    == [(:swan, 1, 7), (:otter, 1, 5), (:coot, 2, 4)]
+    == [(:swan, 1, 2), (:otter, 1, 2), (:coot, 2, 4)]
 }
 
 test "a room that was soaked last season is dry under the same drip, once a bucket catches that" {
