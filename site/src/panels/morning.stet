@@ -61,9 +61,12 @@ view Receipts(receipts: List<Receipt>) {
     <h3>"Receipts"</h3>
     <ul class="receipts">
       for receipt in receipts key receipt.booking.room {
-        <li>
+        <li class.refunded={receipt.refund > 0}>
           <span>"{receipt.booking.room.label} " <small>"{visitors.name_on(receipt)} "</small></span>
-          if receipt.refund > 0 { <b class="danger">"{pounds(receipt.refund)} back of "</b> }
+          if receipt.refund > 0 {
+            <span class="pints">"{receipt.pints.with_noun("pint", "pints")} "</span>
+            <b class="danger">"{pounds(receipt.refund)} back of "</b>
+          }
           <span class="number">{pounds(receipt.booking.paid)}</span>
         </li>
       }

@@ -2,7 +2,7 @@ import test_tabs { BrowserTab, css, open_tab }
 import ../rules/game { Diary, Move }
 import ../rules/players
 import ../rules/rooms { Room }
-import ../visit { book, listed_for, refurnish, resume, skip_night, till }
+import ../visit { book, listed_for, next_day, refurnish, resume, skip_night, till }
 
 with test_tabs
 
@@ -55,6 +55,135 @@ test "the morning names just the rooms whose fine furniture is gone the next day
   expect report.is_empty() == lost.is_empty()
   expect Room.all.map(it => "{it.label}").filter(room => report.any(it => it.contains(room)))
     == lost
+}
+
+fn receipts_on(tab: BrowserTab) -> List<Text> { tab.texts(css(".receipts li")) }
+
+// Each wet guest's room, pints and refund, and what they paid.
+fn wet_receipts(tab: BrowserTab) -> List<Text> {
+  receipts_on(tab).filter(it => it.contains("pint")).map(it => {
+    var words = it
+    for name in tab.texts(css(".receipts small")) { words = words.replace(" {name}", ":") }
+    words
+  })
+}
+
+fn refunds_and_till(tab: BrowserTab) -> (Text, Text) { (tab.texts(css(".sums dd"))[1], till(tab)) }
+
+test "a wet guest's receipt has their room's pints, and a dry guest's has only the rent" {
+  tab = open_tab("/")
+  tab.click("Bucket over the west side of Swan")
+  skip_night(tab)
+  expect receipts_on(tab) == [
+    "Otter Dr. Foster 12 pints £10 back of £10",
+    "Coot Rev. Flood 12 pints £8 back of £8",
+    "Swan Miss Puddifoot 3 pints £6 back of £13",
+    "Royal Suite Lady Drizzleby £24",
+    "Heron Col. Mackintosh £13",
+    "Teal Mrs. Gamp £9",
+    "Trout Mr. Wellington £8",
+    "Pike Capt. Bilge £7",
+  ]
+  expect refunds_and_till(tab) == ("−£24", "£105")
+  expect tab.is_visible("Your reputation falls from 40 to 33.")
+}
+
+test "the one pint that comes through the Royal Suite's floor costs £2" {
+  tab = open_tab("/")
+  book(tab, "East slates 1", "Patch with tar £6")
+  skip_night(tab)
+  expect wet_receipts(tab) == [
+    "Royal Suite: 12 pints £24 back of £24",
+    "Swan: 12 pints £13 back of £13",
+    "Coot: 12 pints £8 back of £8",
+    "Trout: 1 pint £2 back of £8",
+  ]
+  expect refunds_and_till(tab) == ("−£47", "£79")
+  expect tab.is_visible("Your reputation falls from 40 to 25.")
+}
+
+test "five pints in the Royal Suite cost £10" {
+  tab = open_tab("/")
+  book(tab, "East slates 1", "Patch with tar £6")
+  tab.click("Bucket over the east side of Royal Suite")
+  for _ in 0..2 { next_day(tab) }
+  tab.click("Hire a porter")
+  skip_night(tab)
+  expect wet_receipts(tab)
+    == ["Swan: 12 pints £13 back of £13", "Royal Suite: 5 pints £10 back of £24"]
+  expect refunds_and_till(tab) == ("−£23", "£106")
+}
+
+test "six pints in the Royal Suite cost its whole rent" {
+  tab = open_tab("/")
+  tab.click("Hire a porter")
+  book(tab, "East slates 1", "Patch with tar £6")
+  for room in ["Coot", "Swan"] {
+    tab.click("Bucket over the east side of {room}")
+    next_day(tab)
+  }
+
+  tab.click("Bucket over the east side of Royal Suite")
+  skip_night(tab)
+  expect wet_receipts(tab)[0] == "Royal Suite: 6 pints £24 back of £24"
+  expect refunds_and_till(tab) == ("−£37", "£43")
+}
+
+test "a leak that's nearly caught costs less than the survey feared" {
+  tab = open_tab("/")
+  tab.click("Bucket over the east side of Coot")
+  next_day(tab)
+  tab.click("Hire a porter")
+  expect tab.texts(css(".outlook"))
+    == ["Guests may get wet in Swan, Otter and Coot, for up to £31 in refunds."]
+  skip_night(tab)
+  expect wet_receipts(tab).last() == "Coot: 2 pints £4 back of £8"
+  expect refunds_and_till(tab) == ("−£27", "£114")
+}
+
+test "a damp room's refund doesn't rise with its fine furniture, which it keeps" {
+  tab = open_tab("/")
+  refurnish(tab, "Swan")
+  book(tab, "West slates 1", "Patch with tar £6")
+  skip_night(tab)
+  expect wet_receipts(tab).has("Swan: 3 pints £6 back of £17")
+  expect refunds_and_till(tab) == ("−£50", "£45") and tab.count(css(".ruined")) == 0
+  tab.press("n")
+  expect tab.texts(css(".furnished .name")) == ["Swan"]
+}
+
+test "a damp guest whose pints come to more than the rent gets just the rent, in the books too" {
+  // Perch takes the guest from Coot, and 4 pints through Swan's floor.
+  tab = open_tab("/")
+  book(tab, "Coot", "Shut the room")
+  skip_night(tab)
+  expect wet_receipts(tab) == [
+    "Swan: 12 pints £13 back of £13",
+    "Otter: 12 pints £10 back of £10",
+    "Perch: 4 pints £7 back of £7",
+  ]
+  tab.click("The books")
+  expect tab.texts(css("tbody td")) == ["Spring 1871", "91", "30", "0", "40", "0", "101"]
+}
+
+test "on a phone, a wet guest's name has one line, and their figures have the next" {
+  set_time_limit(120s)
+  tab = open_tab("/")
+  book(tab, "East slates 1", "Patch with tar £6")
+  skip_night(tab)
+  tab.resize(each(320, 390), 740)
+  expect not tab.overflows_horizontally(css("html, .receipts"))
+  [names, pints, refunds, rents] = [
+    tab.bounding_boxes(css(".refunded > :first-child")),
+    tab.bounding_boxes(css(".refunded .pints")),
+    tab.bounding_boxes(css(".refunded b")),
+    tab.bounding_boxes(css(".refunded .number")),
+  ]
+  expect names.size == 4
+  for i, name in names {
+    expect name.height < 30.0 and pints[i].height < 30.0 and pints[i].y >= name.y + name.height
+    expect refunds[i].y == pints[i].y and rents[i].y == pints[i].y
+  }
 }
 
 fn work_news(tab: BrowserTab) -> List<Text> { tab.texts(css(".work")) }
