@@ -84,6 +84,23 @@ test "How to play says where a drip lands" {
   )
 }
 
+test "How to play and a picked room give the refund by the pint, and no longer speak of half" {
+  tab = open_tab("/")
+  tab.press_in("Swan", "enter")
+  expect tab.texts(css(".closer-look > p")) == [
+    "It lets for £13. A damp guest gets £2 back for each pint, up to what they paid. "
+      + "From 6 pints the room is soaked, and they get it all.",
+  ]
+  expect not tab.screen().contains("half")
+  tab.click("How to play")
+  expect tab.has_text(
+    css("dialog"),
+    "has £2 back for each pint, up to what they paid. "
+      + "From 6 pints the room is soaked, and they have the whole rent back.",
+  )
+  expect not tab.screen().contains("half")
+}
+
 test "the welcome and How to play explain the waiting, and How to play gives each rank's worth" {
   tab = open_tab("/")
   expect tab.has_text(css(".welcome"), "each finish one job a season, after the night's rain")

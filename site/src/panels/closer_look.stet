@@ -1,6 +1,7 @@
 // The thing that was picked in the cutaway, and what can be done about it.
 import icons { Icon }
 import ../rules/frame { Part, Spot, Timber }
+import ../rules/guests { refund_per_pint, soaking_pints }
 import ../rules/inn { Inn, furnished_premium, wing_upkeep }
 import ../rules/roof { Condition, Slate, cracking_wear, patch_seasons }
 import ../rules/rooms { Room }
@@ -105,7 +106,8 @@ view AtRoom(room: Room, inn: Inn) {
     if inn.is_unsafe(room) {
       "It can't be let until the timber that has rotted through above it is replaced."
     } else {
-      "A damp guest gets half back, and a soaked one gets it all."
+      "A damp guest gets {pounds(refund_per_pint)} back for each pint, up to what they paid. "
+      "From {soaking_pints} pints the room is soaked, and they get it all."
     }
   </p>
   if inn.shut.has(room) {

@@ -1,6 +1,6 @@
 // The welcome on the first day, and the rules in full.
 import widgets/dialog
-import ../rules/guests { soaking_pints }
+import ../rules/guests { refund_per_pint, soaking_pints }
 import ../rules/inn { overdraft, survey_seasons }
 import ../rules/roof { patch_seasons }
 import ../rules/rot
@@ -60,7 +60,8 @@ pub view Guide(children: view(), on.close) {
         "forecasts the water for {survey_seasons} nights."
       </Topic>
       <Topic title="Guests">
-        "A guest whose room gets wet has half the rent back, or all of it from {soaking_pints} pints. Refunds "
+        "A guest whose room gets wet has {pounds(refund_per_pint)} back for each pint, up to what they paid. "
+        "From {soaking_pints} pints the room is soaked, and they have the whole rent back. Refunds "
         "cost you reputation, which is what brings guests. Once you're turning them away, build a wing."
       </Topic>
       <Topic title="The county guide">
