@@ -68,6 +68,17 @@ pub fn Game.play(edit self, move: Move) -> Bool {
       and @inn == worked.after
   }
 
+  // Each night adds one line to the books, whose refunds are the sum of those on its receipts. No
+  // line changes once it's written.
+  claim if move == :open_doors and result {
+    @last_night is some(passed)
+      and @books.last() is some(line)
+      and @books == old @books + [line]
+      and line.accounts.refunds == passed.receipts.sum(receipt => receipt.refund)
+  }
+
+  claim if move != :open_doors { @books == old @books }
+
   // An order that isn't refused is done, and paid for.
   claim if move is :order(work) { result == (work.refusal(old @inn) is none) }
   claim if move is :order(work) and result {

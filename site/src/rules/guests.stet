@@ -24,7 +24,7 @@ pub type Receipt {
   claim 0 <= @refund <= @booking.paid
   // Up to five pints cost the inn £2 each, as far as the rent goes, and more cost all of it.
   claim if 1 <= @pints <= 5 { @refund == min(2 * @pints, @booking.paid) }
-  claim if @pints >= soaking_pints { @refund == @booking.paid }
+  claim if @pints >= 6 { @refund == @booking.paid }
 
 pub fn Booking.settle(self, pints: Pints) -> Receipt {
   claim result.booking == self and result.pints == pints
