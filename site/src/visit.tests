@@ -1,6 +1,6 @@
 // Helpers for the page tests.
 import json
-import test_tabs { BrowserTab, css, open_tab }
+import test_tabs { BrowserTab, css, open_blank_tab, open_tab }
 import ./rules/game { Diary }
 import ./rules/jobs { Trade }
 
@@ -11,6 +11,28 @@ pub fn resume(diary: Diary, browser: Str = "tab") -> BrowserTab {
   tab
 }
 
+// A touch screen, with this text as its save.
+pub fn on_phone(width: Int, height: Int, save: Text? = none) -> BrowserTab {
+  tab = open_blank_tab()
+  tab.add_touch_screen()
+  tab.resize(width, height)
+  tab.set_frame_rate(10)
+  tab.visit("/")
+  if save is not none {
+    tab.store(:unsent, "diary", save)
+    tab.reload()
+  }
+
+  tab
+}
+
+// This is a place in the window, whatever is there.
+pub fn tap_at(tab: BrowserTab, x: F64, y: F64) {
+  tab.finger_down(css("html"), x, y - tab.bounding_box(css("html")).y)
+  tab.finger_up()
+}
+
+pub fn picked(tab: BrowserTab) -> List<Text> { tab.texts(css(".closer-look h2")) }
 pub fn figures(tab: BrowserTab) -> List<Text> { tab.texts(css(".figures dd")) }
 pub fn till(tab: BrowserTab) -> Text { figures(tab)[1] }
 
