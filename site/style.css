@@ -23,6 +23,9 @@ h3 { font-size: 1.15rem }
 small { color: var(--muted-foreground) }
 /* The sky has room for the zoom buttons, and the bottom corner has a bedroom. */
 .zoomable-buttons { inset: 0.5rem 0.5rem auto auto }
+/* What shows between them can be picked. */
+.zoomable-buttons { pointer-events: none }
+.zoomable-buttons button { pointer-events: auto }
 /* The view jumps to the keyboard's focus, so that the page can scroll to where that ends up. */
 .zoomable-picture:has(.pickable:focus-visible) { transition: none }
 

@@ -8,6 +8,7 @@ import ./panels/gauge { Gauge }
 import ./panels/guide { Guide }
 import ./panels/masthead { Masthead }
 import ./picture/cutaway { Cutaway }
+import ./picture/presses
 import ./picture/slate_key { SlateKey }
 import ./picture/viewport { Viewport }
 import ./session
@@ -39,7 +40,7 @@ fn hear(event: KeyEvent) {
 }
 
 view Page() {
-  <div class="game" on.keydown={hear(event)}>
+  <div class="game" on.keydown={hear(event)} on.mount={presses.watch()}>
     <Masthead on.books={@reading = :books} on.guide={@reading = :guide}/>
     <main>
       <div class="stage">

@@ -1,6 +1,8 @@
 // The whole picture, layer by layer.
-import ../rules/frame { Part }
-import ../rules/rooms
+import browser
+import ../rules/frame { Part, Timber }
+import ../rules/roof { Slate }
+import ../rules/rooms { Room }
 import ../rules/scene { Scene }
 import ../rules/works
 import ../session { Thing }
@@ -106,6 +108,17 @@ view RoomLayer(scene: Scene) {
       <house.Plot part={part}/>
     </Pickable>
   }
+}
+
+// What's drawn at a place in the window, if that can be picked.
+pub fn thing_at(x: F64, y: F64) -> Thing? {
+  id = (try document.element_from_point(x, y)?.closest(".pickable")).id
+  things = Slate.all.map(it => Thing.slates(it))
+    + Timber.all.map(it => Thing.timber(it))
+    + Room.all.map(it => Thing.room(it))
+    + List.filled_by(frame.spot_count, it => Thing.spot(it))
+    + Part.all.map(it => Thing.plot(it))
+  things.first_where(thing => id_of(thing) == id)
 }
 
 fn id_of(thing: Thing) -> HtmlName {

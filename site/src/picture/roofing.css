@@ -1,5 +1,8 @@
 .halo, .edge, .wood, .rot { fill: none; stroke-linecap: round }
-.halo { stroke: var(--highlight, transparent); stroke-width: 23 }
+.halo { stroke: var(--highlight, transparent); stroke-width: 23; pointer-events: none }
+/* This takes the presses that are near a timber. A rafter's hangs below it, clear of its slates. */
+.reach { stroke: transparent; stroke-width: 23 }
+.rafter .reach { translate: 0 5px }
 .edge { stroke: #24170e; stroke-width: 15 }
 .wood { stroke: #c8985c; stroke-width: 12; transition: stroke 0.8s }
 .damp .wood { stroke: #87643f }

@@ -7,7 +7,13 @@ pub view Beam(timber: Timber, known_rot: Rot?, is_damp: Bool) {
   line = "M{timber.top.x} {timber.top.y}L{timber.foot.x} {timber.foot.y}"
   seen = known_rot else 0
 
-  <g class="beam" class.damp={is_damp} class.sagging={seen >= rot.sagging}>
+  <g
+    class="beam"
+    class.rafter={Slate.all.any(slate => slate.rafter == timber)}
+    class.damp={is_damp}
+    class.sagging={seen >= rot.sagging}
+  >
+    <path class="reach" d={line}/>
     <path class="halo" d={line}/>
     <path class="edge" d={line}/>
     <path class="wood" d={line}/>
