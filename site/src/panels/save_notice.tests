@@ -1,4 +1,4 @@
-import test_tabs { BrowserTab, css }
+import test_tabs { BrowserTab, css, open_tab }
 import ../visit { on_phone, till }
 
 with test_tabs
@@ -29,4 +29,37 @@ test "on a short phone screen, a notice about the save is in view when the page 
   tab = on_phone(width, height, save: notice.save)
   expect_in_view(tab, notice, width, height)
   expect till(tab) == notice.till
+}
+
+// The first is left in the morning, and the second ends in ruin, with the longest notice.
+const old_morning = `{"seed":1871,"moves":["open_doors"],"has_news":true}`
+const old_verdict = `{"seed":1871,"moves":[` + List.filled(25, `"open_doors"`).join(",") + `]}`
+
+test "on any screen, a notice about the save is in view however far the page was scrolled" {
+  set_time_limit(300s)
+  (width, height) = each((320, 568), (568, 320), (895, 400), (932, 430), (1366, 768))
+  tab = on_phone(width, height)
+  for (notice, save) in [
+    (Notice.replayed, Notice.replayed.save),
+    (Notice.unreadable, Notice.unreadable.save),
+    (Notice.replayed, old_morning),
+    (Notice.replayed, old_verdict[..]),
+  ] {
+    // Another tab saves it, and then a reload goes back to the same place on the page.
+    tab.scroll_by(css(".desk"), 0.0, 2000.0)
+    tab.store(:unsent, "diary", save)
+    expect_in_view(tab, notice, width, height)
+    tab.reload()
+    expect_in_view(tab, notice, width, height)
+  }
+}
+
+test "a tab that missed a save shows its notice at the next move, and leaves it alone" {
+  set_time_limit(180s)
+  notice = each(Notice.replayed, Notice.unreadable)
+  tab = open_tab("/")
+  if each(false, true) { tab.click("Hire a porter") }
+  tab.store(:unsent, "diary", notice.save, is_heard: false)
+  tab.click(each("Hire a porter", "Open for the night"))
+  expect tab.stored(:unsent, "diary") == notice.save and tab.screen().contains(notice.words)
 }
