@@ -34,6 +34,9 @@ small { color: var(--muted-foreground) }
   :root { scroll-padding-bottom: 4.25rem }
 }
 
+/* It's kept clear of a notice that's pinned to the top too. */
+main:has(.save-notice.pinned) :focus-visible { scroll-margin-top: 6rem }
+
 dialog.roomy { width: min(50rem, 100vw - 1.5rem); max-width: none }
 
 @media (prefers-reduced-motion: reduce) {

@@ -7,12 +7,15 @@
   padding: 0 1rem 0.75rem;
 }
 
-main { display: grid; grid-template-columns: minmax(0, 1fr); gap: 1rem }
+main { display: flex; flex-direction: column; gap: 1rem }
+/* With no room beside the cutaway, a notice about the save goes above it and the desk below. */
+.side { display: contents }
 
 @media (max-width: 40rem) {
   .stage { margin-inline: -0.75rem }
 }
 
 @media (min-width: 56rem) {
-  main { grid-template-columns: minmax(0, 1fr) var(--desk-width) }
+  main { display: grid; grid-template-columns: minmax(0, 1fr) var(--desk-width) }
+  .side { display: flex; flex-direction: column; gap: 0.5rem; min-height: min(40rem, 100dvh - 5.5rem) }
 }

@@ -7,6 +7,7 @@ import ./panels/desk { Desk }
 import ./panels/gauge { Gauge }
 import ./panels/guide { Guide }
 import ./panels/masthead { Masthead }
+import ./panels/save_notice { SaveNotice }
 import ./picture/cutaway { Cutaway }
 import ./picture/presses
 import ./picture/slate_key { SlateKey }
@@ -48,7 +49,7 @@ view Page() {
         <SlateKey/>
         <Gauge water={session.counted.water}/>
       </div>
-      <Desk/>
+      <div class="side"><SaveNotice/><Desk/></div>
     </main>
     match @reading {
       some(:books) => <Books books={session.books} on.close={@reading = none}/>

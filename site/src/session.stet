@@ -64,7 +64,11 @@ pub live books: List<Entry> = if @phase is :storm(_) {
 // Every change to the diary goes through this. A tab that was frozen may have missed another's
 // moves, and then it only catches up, and returns false.
 fn save(next: Diary) -> ignorable Bool {
-  seen = @diary.value
+  (seen, was_unreadable) = (@diary.value, @diary.is_unreadable)
+
+  // `change` would take a save that it can't read for a new game, and write over it.
+  @diary.read_again()
+  if @diary.is_unreadable and not was_unreadable { return false }
   @diary.change(saved => {
     if saved != seen { return false }
     saved = next
@@ -116,6 +120,13 @@ fn skip_storm() {
 fn clear_desk() {
   skip_storm()
   put_down()
+}
+
+// `on.outside_change` misses a save that can't be read, and an earlier release's.
+task make_way_for_notice {
+  restart on @is_save_unreadable, @have_rules_changed
+
+  if @is_save_unreadable or @have_rules_changed { clear_desk() }
 }
 
 pub fn start_again() {

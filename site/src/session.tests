@@ -98,7 +98,7 @@ test "a damaged save starts a new game, and says so" {
   tab.store(:unsent, "diary", `{"seed":1,"moves":[{"order":{"place_bucket":99}}]}`)
   tab.reload()
   expect figures(tab) == ["Spring 1871", "£80", "40 of 100"]
-  expect tab.has_text(css(".desk"), "Your saved game couldn't be read")
+  expect tab.has_text(css(".save-notice"), "Your saved game couldn't be read")
   skip_night(tab)
   tab.reload()
   expect till(tab) == "£101"

@@ -28,6 +28,6 @@ footer .primary { flex: 1; font-size: 1rem }
 
 @media (min-width: 56rem) {
   /* The cutaway sets the height, and the desk scrolls within it. */
-  .desk { contain: size; min-height: min(40rem, 100dvh - 5.5rem) }
+  .desk { contain: size; flex: 1 }
   .papers { overflow-y: auto }
 }

@@ -45,7 +45,6 @@ view Onward(label: Text) {
 view Papers() {
   game = session.game
 
-  if session.have_rules_changed { <Replayed lapsed={session.lapsed_moves}/> }
   match (session.phase, game.last_night, game.inn.ending()) {
     (:storm(hour), some(night), _) => <NightWatch night={night} hour={hour}/>
     (:morning, some(night), _) if game.last_shift is some(shift) => <Morning
@@ -57,23 +56,7 @@ view Papers() {
   }
 }
 
-view Replayed(lapsed: Int) {
-  <section>
-    <p class="replayed alert warning" role="status">
-      "The rules have changed, and your game has been replayed by the new ones."
-      if lapsed > 0 { " {lapsed.with_noun("move", "moves")} lapsed." }
-    </p>
-  </section>
-}
-
 view Plans(inn: Inn) {
-  if session.is_save_unreadable {
-    <section>
-      <p class="alert danger" role="alert">
-        "Your saved game couldn't be read. This new one will replace it when you make a move."
-      </p>
-    </section>
-  }
   if session.picked is some(thing) {
     <CloserLook key={thing} thing={thing} inn={inn}/>
   } else if inn.turn == 0 {

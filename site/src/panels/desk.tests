@@ -61,7 +61,7 @@ fn open_save(text: Str, area: TabStorageArea = :unsent) -> BrowserTab {
   tab
 }
 
-fn notices(tab: BrowserTab) -> List<Text> { tab.texts(css(".desk .replayed")) }
+fn notices(tab: BrowserTab) -> List<Text> { tab.texts(css(".replayed")) }
 
 test "an old save says that a move lapsed, and opening it doesn't alter it" {
   area = each(TabStorageArea.local, TabStorageArea.unsent)

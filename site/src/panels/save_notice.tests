@@ -54,6 +54,16 @@ test "on any screen, a notice about the save is in view however far the page was
   }
 }
 
+test "a notice makes room for what's picked, but one that comes afterward is in view" {
+  set_time_limit(120s)
+  (first, next) = each((Notice.replayed, Notice.unreadable), (Notice.unreadable, Notice.replayed))
+  tab = on_phone(568, 320, save: first.save)
+  tab.tap("Swan")
+  expect not tab.bounding_box(css(".save-notice")).overlaps(tab.bounding_box(css(".closer-look")))
+  tab.store(:unsent, "diary", next.save)
+  expect_in_view(tab, next, 568, 320)
+}
+
 test "a tab that missed a save shows its notice at the next move, and leaves it alone" {
   set_time_limit(180s)
   notice = each(Notice.replayed, Notice.unreadable)
