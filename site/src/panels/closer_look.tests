@@ -1,6 +1,7 @@
 import test_tabs { BrowserTab, css, open_tab }
-import ../rules/game { Move }
+import ../rules/game { Diary, Move }
 import ../rules/players
+import ../rules/works { Work }
 import ../visit { book, listed_for, next_day, resume, skip_night, till }
 
 with test_tabs
@@ -162,4 +163,46 @@ test "a waiting timber doesn't give its rot away once the survey is out of date"
   tab.press_in("Uncle's prop", "enter")
   expect tab.has_text(css(".closer-look"), "It looks well enough from here.")
   expect tab.count(css("p.booked")) == 1 and not tab.has_text(css(".closer-look"), "£")
+}
+
+// East slates 5 are new on the second night, and East slates 4 above them are patched in the end.
+fn with_patch_above_new_slates(nights: Int, is_inspected: Bool) -> BrowserTab {
+  first_day: List<Work> = [
+    :place_bucket(3), :place_bucket(5), :place_bucket(10), :place_bucket(11), :hire_porter,
+  ]
+  var moves = first_day.map(work => Move.order(work)) + [:open_doors, :order(:reslate(:east_5))]
+  moves += List.filled(nights, Move.open_doors)
+  tab = resume(Diary(1871, moves: moves))
+  if is_inspected { tab.click("Inspect the roof £20") }
+  book(tab, "East slates 4", "Patch with tar £6")
+  tab.press_in("East slates 5", "enter")
+  tab
+}
+
+fn report(tab: BrowserTab) -> Text { tab.texts(css(".closer-look > p"))[0] }
+
+const tight = "Tight. They shed the rain, and any that a patch sends down."
+
+const may_loosen = "Tight. They shed the rain. They shed a patch's water too, "
+  + "until the wind loosens them, which may be before tonight's rain."
+
+const will_loosen = "Tight, but the surveyor says that they'll work loose tonight. "
+  + "They'll keep out the rain, but not water from a patch above."
+
+test "tight slates warn that they may or will work loose, and the morning says that they did" {
+  (is_inspected, by_day, warning, by_morning) =
+    each((false, "£52", may_loosen, "£20"), (true, "£32", will_loosen, "£0"))
+  tab = with_patch_above_new_slates(8, is_inspected)
+  expect (till(tab), report(tab)) == (by_day, warning)
+  skip_night(tab)
+  expect tab.texts(css(".refunded", showing: "Teal"))[0].ends_with("12 pints £9 back of £9")
+  expect till(tab) == by_morning
+  expect tab.has_text(css(".damage"), "East slates 5 worked loose and let in a patch's water.")
+}
+
+test "a day sooner, the same slates give no warning, and shed the water" {
+  tab = with_patch_above_new_slates(7, true)
+  expect (till(tab), report(tab)) == ("£63", tight)
+  skip_night(tab)
+  expect till(tab) == "£45" and not tab.has_text(css(".desk"), "East slates 5")
 }
