@@ -1,5 +1,7 @@
+import json
 import test_tabs { BrowserTab, css, open_tab }
 import ../rules/game { Diary, Move }
+import ../rules/night
 import ../rules/players
 import ../rules/works { Work }
 import ../visit { book, listed_for, next_day, resume, skip_night, till }
@@ -205,4 +207,71 @@ test "a day sooner, the same slates give no warning, and shed the water" {
   expect (till(tab), report(tab)) == ("£63", tight)
   skip_night(tab)
   expect till(tab) == "£45" and not tab.has_text(css(".desk"), "East slates 5")
+}
+
+// The days of a mender's game on which a patch lies just above tight slates, once he has tarred all
+// that he can. He seldom has a survey unless he pays for one that day.
+fn days_with_tar_above_tight_slates(seed: Int, is_inspected: Bool) -> List<Diary> {
+  var game = Diary(seed).replay(), days = List<Diary>()
+  for move in players.play(:mender, seed).moves {
+    if move == :open_doors {
+      var tarred = copy game
+      if is_inspected { _ = tarred.play(:order(:inspect)) }
+      for slate in Slate.all { _ = tarred.play(:order(:patch(slate))) }
+      roof = tarred.inn.roof
+      if Slate.all.any(
+        slate => roof.is_patched(slate) and slate.below().map(it => roof.condition(it)) == :tight
+      ) {
+        days.push(Diary(seed, moves: tarred.moves))
+      }
+    }
+
+    _ = game.play(move)
+  }
+
+  days
+}
+
+test "on any day, what's said of tight slates is borne out by the night" {
+  set_time_limit(300s)
+  is_inspected = each(false, true)
+  tab = open_tab("/")
+  var (spared, loosened, wetted) = (0, 0, 0)
+  for diary in [1, 10].flat_map(seed => days_with_tar_above_tight_slates(seed, is_inspected)) {
+    today = diary.replay().inn
+    real = night.pass(today, today.weather())
+    tab.store(:unsent, "diary", json.encode(diary))
+    var named = List<Text>()
+    for slate in today.slates().filter(it => today.roof.condition(it) == :tight) {
+      is_loosened = real.after.roof.wear_of(slate) >= 25
+      tab.press_in(slate.label, "enter")
+      expect report(tab)
+        == if not today.is_surveyed() {
+          may_loosen
+        } else if is_loosened {
+          will_loosen
+        } else {
+          tight
+        }
+
+      if real.storm.streams.any(it => it.route.timbers[0] == slate.rafter) {
+        expect is_loosened
+        named.push("{slate.label} worked loose and let in a patch's water.")
+        wetted += 1
+      } else if is_loosened {
+        loosened += 1
+      } else {
+        spared += 1
+      }
+    }
+
+    tab.press("n")
+    tab.press("n")
+    news = tab.texts(css(".damage")).join(" ")
+    expect named.all(it => news.contains(it))
+      and news.split_text("worked loose").list().size == named.size + 1
+  }
+
+  // If a change to the rules fails this, choose other seeds above.
+  expect spared > 0 and loosened > 0 and wetted > 0
 }
