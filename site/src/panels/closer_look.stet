@@ -6,6 +6,7 @@ import ../rules/inn { Inn, furnished_premium, wing_upkeep }
 import ../rules/roof { Condition, Slate, cracking_wear, patch_seasons }
 import ../rules/rooms { Room }
 import ../rules/rot { Rot }
+import ../rules/scene { Scene }
 import ../rules/water { bucket_pints }
 import ../session { Thing }
 import ./order_button { BookingButton, OrderButton }
@@ -40,7 +41,7 @@ fn title_of(thing: Thing) -> Text {
   }
 }
 
-table slate_report(condition: Condition) -> Str {
+table condition_report(condition: Condition) -> Str {
   :tight   => "Tight. They shed the rain, and any that a patch sends down."
   :worn    => "Worn. They keep out the rain, but not water from a patch above."
   :cracked => "Cracked, with a gap that lets in a trickle."
@@ -48,9 +49,23 @@ table slate_report(condition: Condition) -> Str {
   :gone    => "Gone, leaving a hole three times the size of a crack."
 }
 
+// The wind comes before the rain, so only a survey can promise that tight slates will hold.
+fn slate_report(slate: Slate, scene: Scene) -> Text {
+  condition = scene.inn.roof.condition(slate)
+  if condition == :tight and not scene.inn.is_surveyed() {
+    "Tight. They shed the rain. They shed a patch's water too, "
+      + "until the wind loosens them, which may be before tonight's rain."
+  } else if scene.loosening.has(slate) {
+    "Tight, but the surveyor says that they'll work loose tonight. "
+      + "They'll keep out the rain, but not water from a patch above."
+  } else {
+    condition_report(condition)
+  }
+}
+
 view AtSlates(slate: Slate, inn: Inn) {
   <p>
-    {slate_report(inn.roof.condition(slate))}
+    {slate_report(slate, session.scene)}
     if session.scene.failing.has(slate) {
       <b>" The surveyor says that they'll crack tonight."</b>
     } else if inn.is_surveyed() and inn.roof.condition(slate) == :worn {
@@ -64,7 +79,7 @@ view AtSlates(slate: Slate, inn: Inn) {
   <OrderButton
     work={:patch(slate)}
     label="Patch with tar"
-    hint="For {patch_seasons} nights the water runs on down the roof, and gets in under any old slates."
+    hint="For {patch_seasons} nights the water runs on down the roof, and gets in under any old or loose slates."
   />
 }
 

@@ -44,7 +44,8 @@ pub view Guide(children: view(), on.close) {
       </Topic>
       <Topic title="Tar and slates">
         "A patch lasts {patch_seasons} nights, and only moves the leak. The water runs down the roof, over "
-        "patches and tight blue slates, and gets in under the first old ones. New slates end a leak."
+        "patches and tight blue slates, and gets in under the first old ones. The wind may loosen tight slates "
+        "before the night's rain, and with a survey they say so when they're picked. New slates end a leak."
       </Topic>
       <Topic title="Waiting for repairs">
         "New slates join the slater's list, and a timber or a wing the carpenter's. You pay on booking, and "

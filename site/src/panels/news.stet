@@ -19,11 +19,16 @@ pub fn of_the_hour(night: Night, hour: Int) -> Text {
 // Only what anyone can see, so that this doesn't do the surveyor's job.
 pub fn of_the_roof(night: Night) -> List<Text> {
   (before, after) = (night.before, night.after)
+  breached = night.breached_slates()
   var news = List<Text>()
   for slate in before.slates() {
     condition = after.roof.condition(slate)
     if condition.hole > before.roof.condition(slate).hole {
       news.push("{slate.label} have {condition.name}.")
+    }
+
+    if breached.has(slate) {
+      news.push("{slate.label} worked loose and let in a patch's water.")
     }
 
     if before.roof.is_patched(slate) and not after.roof.is_patched(slate) {

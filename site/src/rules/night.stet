@@ -43,6 +43,18 @@ pub fn Night.ruined_rooms(self) -> List<Room> {
   Room.all.filter(room => @before.furnished.has(room) and not @after.furnished.has(room))
 }
 
+// The slates that were tight by day, and that the wind had loosened before the rain.
+pub fn Night.loosened_slates(self) -> List<Slate> {
+  Slate.all.filter(
+    slate => @before.roof.condition(slate) == :tight and @roof.condition(slate) != :tight
+  )
+}
+
+// Those of them that water then got in at.
+pub fn Night.breached_slates(self) -> List<Slate> {
+  @loosened_slates().filter(slate => @storm.streams.any(stream => stream.leak.entry == slate))
+}
+
 pub fn pass(before: Inn, weather: Weather) -> Night {
   require before.ending() is none
 

@@ -33,6 +33,8 @@ pub data Scene {
   diversions: List<Diversion> = [],
   // Slates that are whole now, but that the surveyor expects to crack tonight.
   failing: List<Slate> = [],
+  // Slates that are tight now, but that the surveyor expects to work loose tonight.
+  loosening: List<Slate> = [],
   // Slates that are worn but whole, if there's a survey to say how worn.
   measured: List<Slate> = [],
   has_rainbow: Bool = false,
@@ -46,6 +48,7 @@ pub fn by_day(inn: Inn, forecast: Night?) -> Scene {
   scene.diversions = diversions_on(feared.roof)
   scene.failing = inn.slates()
     .filter(slate => inn.roof.condition(slate).hole == 0 and feared.roof.condition(slate).hole > 0)
+  scene.loosening = feared.loosened_slates()
   scene.measured = inn.slates().filter(slate => inn.roof.condition(slate) == :worn)
   for edit shown in scene.rooms { shown.is_at_risk = feared.wet_rooms().has(shown.room) }
   scene
