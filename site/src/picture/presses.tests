@@ -26,3 +26,53 @@ test "on a phone held sideways, tapping a room twice only picks it" {
   tab.tap("Open for the night")
   expect tab.is_visible("Skip to morning")
 }
+
+// The notice about this goes with the first bucket, which moves the page too.
+const old_save = `{"seed":1871,"moves":["open_doors"]}`
+
+fn outcome(tab: BrowserTab) -> (Text?, Text) { (tab.stored(:unsent, "diary"), tab.screen()) }
+
+test "whatever is picked, and wherever it is on the screen, a second tap there does nothing" {
+  set_time_limit(300s)
+  (width, height) = each((667, 375), (320, 568))
+  tab = on_phone(width, height)
+  for id in ["#room-otter", "#slates-west_5", "#timber-prop", "#plot-east_wing", "#spot-10"] {
+    for share in [0.4, 0.65, 0.9] {
+      tab.store(:unsent, "diary", old_save)
+      tab.reload()
+      (x, y) = bring_to(tab, css(id), share * F64(height))
+      untouched = outcome(tab)
+      tap_at(tab, x, y)
+      once = outcome(tab)
+      expect once != untouched
+
+      // A finger never comes down twice on quite the same place.
+      wait(900ms)
+      tap_at(tab, x + 4.0, y + 12.0)
+      expect outcome(tab) == once
+    }
+  }
+}
+
+test "what's picked can be acted on at once elsewhere, or in the same place after a second" {
+  set_time_limit(120s)
+  tab = on_phone(667, 375)
+  (x, y) = bring_to(tab, "Swan", 255.0)
+  tap_at(tab, x, y)
+  wait(600ms)
+  tab.tap("Shut the room")
+  expect tab.is_visible("Reopen the room") and figures(tab)[1] == "£80"
+  wait(600ms)
+  tap_at(tab, x, y - 15.0)
+  expect figures(tab)[1] == "£45"
+}
+
+test "buckets can be set side by side in a hurry, since the page doesn't move" {
+  tab = on_phone(320, 568)
+  for spot in ["#spot-10", "#spot-11"] {
+    tab.tap(css(spot))
+    wait(600ms)
+  }
+
+  expect figures(tab)[1] == "£74"
+}
