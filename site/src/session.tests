@@ -1,5 +1,5 @@
 import json
-import test_tabs { TabStorageArea, css, open_blank_tab, open_tab, role, wait }
+import test_tabs { BrowserTab, TabStorageArea, css, open_blank_tab, open_tab, role, wait }
 import ./rules/players
 import ./visit { figures, skip_night, till }
 
@@ -246,4 +246,29 @@ test "a game that an earlier release saved goes on, and doesn't come back once i
   tab.click("Start again")
   tab.reload()
   expect figures(tab) == ["Spring 1871", "£80", "40 of 100"]
+}
+
+const unreadable = `{"seed":5,"moves":["open_doors","a_later_release_has_this"],"edition":4}`
+const ended_in_ruin = `{"seed":1871,"moves":[` + List.filled(13, `"open_doors"`).join(",") + `]}`
+const left_in_the_morning = `{"seed":1871,"moves":["open_doors"],"has_news":true}`
+
+// `older` goes under the key of the earlier releases.
+fn open_with(saved: Text?, older: Text?, browser: Str = "tab") -> BrowserTab {
+  tab = open_tab("/", browser: browser)
+  tab.store(:local, "diary", older)
+  tab.store(:unsent, "diary", saved)
+  tab.reload()
+  tab
+}
+
+test "an older game doesn't hide that the save can't be read" {
+  tab = open_with(unreadable, each(ended_in_ruin, left_in_the_morning))
+  expect figures(tab)[..2] == ["Spring 1871", "£80"] and tab.is_visible("Open for the night")
+  expect tab.texts(css(".save-notice"))
+    == ["Your saved game couldn't be read. This new one will replace it when you make a move."]
+}
+
+test "with no save at all, the older game is opened" {
+  tab = open_with(none, ended_in_ruin)
+  expect tab.is_visible("The bank takes the keys") and tab.count(css(".replayed")) == 1
 }
