@@ -272,3 +272,21 @@ test "with no save at all, the older game is opened" {
   tab = open_with(none, ended_in_ruin)
   expect tab.is_visible("The bank takes the keys") and tab.count(css(".replayed")) == 1
 }
+
+test "whatever the save is, an older game changes nothing that's shown or saved" {
+  set_time_limit(300s)
+  saved = each(unreadable[..], unreadable[..20], "", `{"seed":1871}`, `{"seed":5,"edition":3}`)
+  older = each(
+    ended_in_ruin[..],
+    left_in_the_morning[..],
+    `{"seed":7,"moves":[{"order":"hire_porter"}],"edition":3}`,
+    "damaged",
+  )
+  (alone, both) = (open_with(saved, none), open_with(saved, older, browser: "another"))
+  for key in ["u", "n", "n"] {
+    alone.press(key)
+    both.press(key)
+    expect both.screen() == alone.screen()
+    expect both.stored(:unsent, "diary") == alone.stored(:unsent, "diary")
+  }
+}
