@@ -23,23 +23,29 @@ pub var picked: Thing? = none
 // Everyone's first game has the same weather.
 const first_game = Diary(1871)
 
-// Earlier releases saved the game here. It's only read, and only until the next move.
+// Only this area keeps the latest moves if the browser is killed.
+live new_diary = storage.slot("diary", first_game, area: :unsent, on.outside_change: clear_desk())
+
+// Earlier releases saved the game here. It's only read, and only while there's no newer save.
 live old_diary = storage.slot("diary", first_game)
 
-// Only this area keeps the latest moves if the browser is killed.
-live diary = storage.slot("diary", @old_diary.value, area: :unsent, on.outside_change: clear_desk())
+live has_save = @new_diary.found is not none or @new_diary.is_unreadable
+live diary: Diary = if @has_save { @new_diary.value } else { @old_diary.value }
 
-pub live is_save_unreadable =
-  @diary.is_unreadable or (@diary.found is none and @old_diary.is_unreadable)
+pub live is_save_unreadable = if @has_save {
+  @new_diary.is_unreadable
+} else {
+  @old_diary.is_unreadable
+}
 
 pub live phase: Phase = match @storm_hour {
   some(hour) => :storm(hour)
-  none => if @diary.value.has_news { :morning } else { :planning }
+  none => if @diary.has_news { :morning } else { :planning }
 }
 
-pub live game: Game = @diary.value.replay()
-pub live have_rules_changed = @diary.value.was_played_by_other_rules()
-pub live lapsed_moves = @diary.value.moves.size - @game.moves.size
+pub live game: Game = @diary.replay()
+pub live have_rules_changed = @diary.was_played_by_other_rules()
+pub live lapsed_moves = @diary.moves.size - @game.moves.size
 pub live is_over = @game.inn.ending() is not none
 pub live takes_orders = @phase == :planning and not @is_over
 pub live can_undo = @phase == :planning and @game.diary_undone() is not none
@@ -64,16 +70,12 @@ pub live books: List<Entry> = if @phase is :storm(_) {
 // Every change to the diary goes through this. A tab that was frozen may have missed another's
 // moves, and then it only catches up, and returns false.
 fn save(next: Diary) -> ignorable Bool {
-  (seen, was_unreadable) = (@diary.value, @diary.is_unreadable)
-
-  // `change` would take a save that it can't read for a new game, and write over it.
-  @diary.read_again()
-  if @diary.is_unreadable and not was_unreadable { return false }
-  @diary.change(saved => {
-    if saved != seen { return false }
-    saved = next
-    true
-  })
+  seen = (@diary, @is_save_unreadable)
+  @new_diary.read_again()
+  @old_diary.read_again()
+  if (@diary, @is_save_unreadable) != seen { return false }
+  @new_diary.set(next)
+  true
 }
 
 fn write_down(move: Move) -> ignorable Bool { save(@game.diary_with(move)) }
@@ -138,6 +140,6 @@ pub fn move_on() {
   match @phase {
     :planning => if not @is_over { open_doors() }
     :storm(_) => skip_storm()
-    :morning => save(Diary { ..@diary.value, has_news: false })
+    :morning => save(Diary { ..@diary, has_news: false })
   }
 }

@@ -290,3 +290,10 @@ test "whatever the save is, an older game changes nothing that's shown or saved"
     expect both.stored(:unsent, "diary") == alone.stored(:unsent, "diary")
   }
 }
+
+test "an older game that's undone to its start doesn't come back" {
+  tab = open_with(none, `{"seed":1871,"moves":[{"order":"hire_porter"}]}`)
+  tab.click("Undo")
+  tab.reload()
+  expect tab.is_visible("0 porters") and tab.count(css(".save-notice")) == 0
+}
