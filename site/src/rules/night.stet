@@ -45,6 +45,11 @@ pub fn Night.ruined_rooms(self) -> List<Room> {
 
 // The slates that were tight by day, and that the wind had loosened before the rain.
 pub fn Night.loosened_slates(self) -> List<Slate> {
+  claim every slate: Slate {
+    result.has(slate)
+      == (@before.roof.condition(slate) == :tight and @roof.condition(slate) != :tight)
+  }
+
   Slate.all.filter(
     slate => @before.roof.condition(slate) == :tight and @roof.condition(slate) != :tight
   )
@@ -52,6 +57,12 @@ pub fn Night.loosened_slates(self) -> List<Slate> {
 
 // Those of them that water then got in at.
 pub fn Night.breached_slates(self) -> List<Slate> {
+  claim every slate: Slate {
+    result.has(slate)
+      == (@loosened_slates().has(slate)
+        and any stream in @storm.streams { stream.leak.entry == slate })
+  }
+
   @loosened_slates().filter(slate => @storm.streams.any(stream => stream.leak.entry == slate))
 }
 
@@ -62,6 +73,7 @@ pub fn pass(before: Inn, weather: Weather) -> Night {
 
   // The rain falls on the inn's own roof.
   claim result.roof.is_worn_from(before.roof)
+  claim result.roof == weathered_roof(before, weather.gale)
 
   // Each of that roof's leaks runs from the rafter where it gets in, by the timbers as they stand.
   claim result.storm.streams.map(stream => stream.leak) == result.roof.leaks()
@@ -228,6 +240,24 @@ pub proof fn survey_keeps_its_promises(inn: Inn, feared: Night, real: Night) {
   refunds_keep_order(real.receipts, feared.receipts)
 }
 
+// The morning names just the slates that were tight by day and let in a patch's water.
+pub proof fn breaches_are_named(inn: Inn, weather: Weather, real: Night) {
+  require inn.ending() is none and pass(inn, weather) == real
+
+  claim every slate: Slate {
+    real.breached_slates().has(slate)
+      == (inn.roof.condition(slate) == :tight and any stream in real.storm.streams {
+        stream.leak.entry == slate and inn.roof.is_patched(stream.leak.hole)
+      })
+  }
+
+  // Water only gets in at slates with no hole if a patch has sent it there.
+  prove every stream in real.storm.streams {
+    real.roof.entry_for(stream.leak.hole) == stream.leak.entry
+      and real.roof.wear_of(stream.leak.hole) >= roof.cracking_wear
+  }
+}
+
 proof fn refunds_keep_order(less: [Receipt], more: [Receipt]) {
   require less.size == more.size and every i in 0..less.size { less[i].refund <= more[i].refund }
 
@@ -257,8 +287,21 @@ fn water_at_dusk(inn: Inn) -> Water {
 fn weathered_roof(inn: Inn, gale: Side?) -> Roof {
   claim result.is_worn_from(inn.roof)
 
+  // No tight slates crack in a single night.
+  claim every slate: Slate {
+    if inn.roof.condition(slate) == :tight { result.condition(slate).hole == 0 }
+  }
+
   var roof = inn.roof
-  for slate in inn.slates() {
+  slates = inn.slates()
+  prove slates.all_distinct(it => it)
+  for done, slate in slates {
+    // The last gales and a rotten rafter come to 19 points between them.
+    invariant every other: Slate {
+      roof.wear_of(other)
+        <= inn.roof.wear_of(other) + if slates[..done].has(other) { 19 } else { 0 }
+    }
+
     from_wind = if gale == slate.side() { 4 + inn.turn / 4 } else { 0 }
     roof.batter(slate, u8(1 + from_wind + inn.woodwork.rot_in(slate.rafter) / 25))
   }

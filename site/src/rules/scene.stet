@@ -42,6 +42,8 @@ pub data Scene {
 
 // By day the water is only drawn if there's a survey to say where it will go.
 pub fn by_day(inn: Inn, forecast: Night?) -> Scene {
+  claim if forecast is some(feared) { result.loosening == feared.loosened_slates() }
+
   var scene = Scene { time: :day, inn, rooms: rooms_of(inn), porters: porters_at(inn, []) }
   feared = forecast else return scene
   scene.streams = feared.storm.streams
@@ -52,6 +54,25 @@ pub fn by_day(inn: Inn, forecast: Night?) -> Scene {
   scene.measured = inn.slates().filter(slate => inn.roof.condition(slate) == :worn)
   for edit shown in scene.rooms { shown.is_at_risk = feared.wet_rooms().has(shown.room) }
   scene
+}
+
+// A survey foretells the wind exactly, whatever state the inn is in.
+pub proof fn loose_slates_are_foretold(inn: Inn, real: Night) {
+  require inn.is_surveyed() and inn.ending() is none and night.pass(inn, inn.weather()) == real
+
+  spec warned = by_day(inn, night.forecast(inn)).loosening
+  claim every slate: Slate {
+    warned.has(slate)
+      == (inn.roof.condition(slate) == :tight and real.roof.condition(slate) != :tight)
+  }
+
+  // No water gets in at tight slates that gave no warning.
+  claim every stream in real.storm.streams {
+    inn.roof.condition(stream.leak.entry) != :tight or warned.has(stream.leak.entry)
+  }
+
+  // The forecast has harder rain, but the same wind.
+  prove night.forecast(inn) is some(feared) and feared.before == inn and feared.roof == real.roof
 }
 
 pub fn at_hour(night: Night, hour: Int) -> Scene {
