@@ -1,4 +1,4 @@
-import test_tabs { BrowserTab, css, open_tab }
+import test_tabs { BrowserTab, css, open_tab, wait }
 import ../visit { on_phone, till }
 
 with test_tabs
@@ -72,4 +72,18 @@ test "a tab that missed a save shows its notice at the next move, and leaves it 
   tab.store(:unsent, "diary", notice.save, is_heard: false)
   tab.click(each("Hire a porter", "Open for the night"))
   expect tab.stored(:unsent, "diary") == notice.save and tab.screen().contains(notice.words)
+}
+
+test "a new game doesn't replace a save whose notice came behind the question about it" {
+  set_time_limit(120s)
+  notice = each(Notice.replayed, Notice.unreadable)
+  tab = open_tab("/")
+  tab.click("New game")
+  tab.store(:unsent, "diary", notice.save)
+  tab.click("Start again")
+  expect tab.stored(:unsent, "diary") == notice.save and tab.screen().contains(notice.words)
+  wait(1s)
+  tab.click("New game")
+  tab.click("Start again")
+  expect tab.stored(:unsent, "diary") != notice.save and not tab.screen().contains(notice.words)
 }
