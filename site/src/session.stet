@@ -17,6 +17,9 @@ pub type Phase = planning | storm(hour: Int) | morning
 // Something in the cutaway that can be picked, to see it on the desk.
 pub type Thing = slates(Slate) | timber(Timber) | room(Room) | spot(Spot) | plot(Part)
 
+// What a player has to be told about their save, before a move replaces it.
+pub type Warning = unreadable | replayed
+
 var storm_hour: Int? = none
 pub var picked: Thing? = none
 
@@ -31,11 +34,14 @@ live old_diary = storage.slot("diary", first_game)
 
 live has_save = @new_diary.found is not none or @new_diary.is_unreadable
 live diary: Diary = if @has_save { @new_diary.value } else { @old_diary.value }
+live is_unreadable = if @has_save { @new_diary.is_unreadable } else { @old_diary.is_unreadable }
 
-pub live is_save_unreadable = if @has_save {
-  @new_diary.is_unreadable
+pub live save_warning: Warning? = if @is_unreadable {
+  :unreadable
+} else if @diary.was_played_by_other_rules() {
+  :replayed
 } else {
-  @old_diary.is_unreadable
+  none
 }
 
 pub live phase: Phase = match @storm_hour {
@@ -44,7 +50,6 @@ pub live phase: Phase = match @storm_hour {
 }
 
 pub live game: Game = @diary.replay()
-pub live have_rules_changed = @diary.was_played_by_other_rules()
 pub live lapsed_moves = @diary.moves.size - @game.moves.size
 pub live is_over = @game.inn.ending() is not none
 pub live takes_orders = @phase == :planning and not @is_over
@@ -70,10 +75,10 @@ pub live books: List<Entry> = if @phase is :storm(_) {
 // Every change to the diary goes through this. A tab that was frozen may have missed another's
 // moves, and then it only catches up, and returns false.
 fn save(next: Diary) -> ignorable Bool {
-  seen = (@diary, @is_save_unreadable)
+  seen = (@diary, @save_warning)
   @new_diary.read_again()
   @old_diary.read_again()
-  if (@diary, @is_save_unreadable) != seen { return false }
+  if (@diary, @save_warning) != seen { return false }
   @new_diary.set(next)
   true
 }
@@ -126,9 +131,9 @@ fn clear_desk() {
 
 // `on.outside_change` misses a save that can't be read, and an earlier release's.
 task make_way_for_notice {
-  restart on @is_save_unreadable, @have_rules_changed
+  restart on @save_warning
 
-  if @is_save_unreadable or @have_rules_changed { clear_desk() }
+  if @save_warning is not none { clear_desk() }
 }
 
 pub fn start_again() {

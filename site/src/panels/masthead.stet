@@ -35,6 +35,7 @@ pub view Masthead(on.books, on.guide) {
 action ask_to_start_again() {
   skip if running
 
+  warning = session.save_warning
   is_sure = await dialog.confirm(
     "Give up this inn?",
     detail: "You'll inherit it afresh, with different weather.",
@@ -42,5 +43,7 @@ action ask_to_start_again() {
     decline: "Keep playing",
     is_destructive: true,
   )
-  if is_sure { session.start_again() }
+
+  // A notice that another tab has brought meanwhile may have been behind the dialog.
+  if is_sure and session.save_warning == warning { session.start_again() }
 }
