@@ -8,6 +8,8 @@ import ../visit { book, listed_for, next_day, resume, skip_night, till }
 
 with test_tabs
 
+fn report(tab: BrowserTab) -> Text { tab.texts(css(".closer-look > p"))[0] }
+
 test "a careless patch sends the water to the Royal Suite, and Undo takes it back" {
   tab = open_tab("/")
   tab.click("West slates 1")
@@ -38,6 +40,17 @@ test "with no porter a bucket is still full next season, and can't be moved" {
   expect tab.is_visible("The bucket over the east side of Coot holds 16 of its 16 pints.")
   expect tab.attribute(css(".contents"), "d") == tab.attribute(css(".bucket"), "d")
   expect tab.is_disabled("Pick it up")
+}
+
+test "a bucket that's picked up is set down again for nothing, and the next costs £3" {
+  tab = open_tab("/")
+  for _ in 0..2 { tab.click("Bucket over the east side of Otter") }
+  expect till(tab) == "£77"
+  tab.click("Pick it up")
+  expect report(tab) == "The boards are bare over the east side of Otter."
+  expect tab.texts(css(".price")) == List.filled(8, "£0")
+  tab.click("Bucket over the east side of Coot")
+  expect till(tab) == "£77" and tab.texts(css(".price")) == List.filled(7, "£3")
 }
 
 test "there's enough for two runs of slates, and the first ends its leak the next day" {
@@ -86,6 +99,57 @@ test "shutting one room and refurnishing another changes the takings" {
 
   // The guest from Coot, at £8, moves to Perch, at £7.
   expect tab.has_text(css(".takings"), "8 guests will pay £95.")
+}
+
+test "a shut room can be reopened, and putting it away brings back the welcome" {
+  tab = open_tab("/")
+  book(tab, "Royal Suite", "Shut the room")
+  expect tab.texts(css("#room-suite .notice")) == ["Shut"]
+  expect tab.has_text(css(".takings"), "8 guests will pay £75.")
+  tab.click("Reopen the room")
+  expect tab.has_text(css(".takings"), "8 guests will pay £92.") and tab.count(css(".welcome")) == 0
+  tab.click("Put away")
+  expect tab.is_visible("It's all yours") and tab.count(css(".closer-look")) == 0
+}
+
+test "a patch counts down its four nights, and then peels off" {
+  tab = open_tab("/")
+  book(tab, "West slates 5", "Patch with tar £6")
+  expect report(tab).ends_with(" The patch will hold for 4 nights.")
+  expect not tab.has_text(css(".closer-look"), "Patch with tar")
+  for _ in 0..3 { next_day(tab) }
+  tab.press_in("West slates 5", "enter")
+  expect report(tab).ends_with(" The patch will hold for 1 night.")
+  expect tab.is_enabled("Patch with tar £6")
+  skip_night(tab)
+  expect tab.texts(css(".damage"))
+    == ["The patch has peeled off West slates 5. East slates 6 have cracked."]
+  expect till(tab) == "£135"
+}
+
+test "the slates that the surveyor chalks say that they'll crack tonight, and do" {
+  tab = resume(players.play(:idler, 1871, seasons: 3))
+  expect (tab.count(css(".slates .chalk")), tab.count(css("#slates-east_6 .chalk"))) == (1, 1)
+  tab.press_in("East slates 6", "enter")
+  expect report(tab)
+    == "Worn. They keep out the rain, but not water from a patch above. "
+      + "The surveyor says that they'll crack tonight."
+  skip_night(tab)
+  expect tab.has_text(css(".damage"), "East slates 6 have cracked.") and till(tab) == "£125"
+}
+
+test "after seven idle nights two rooms can't be let, and slates that have gone can't be tarred" {
+  tab = resume(players.play(:idler, 1871, seasons: 7))
+  expect till(tab) == "£75"
+  expect tab.texts(css(".bedroom:has(.notice) :is(.name, .notice)"))
+    == ["Coot", "Unsafe", "Toad", "Unsafe"]
+  tab.press_in("Coot", "enter")
+  expect report(tab)
+    == "It lets for £8. "
+      + "It can't be let until the timber that has rotted through above it is replaced."
+  tab.press_in("West slates 1", "enter")
+  expect report(tab) == "Gone, leaving a hole three times the size of a crack."
+  expect tab.is_disabled("Patch with tar £6") and tab.is_visible("There are no slates left to tar.")
 }
 
 test "a wing is drawn once it's built" {
@@ -180,8 +244,6 @@ fn with_patch_above_new_slates(nights: Int, is_inspected: Bool) -> BrowserTab {
   tab.press_in("East slates 5", "enter")
   tab
 }
-
-fn report(tab: BrowserTab) -> Text { tab.texts(css(".closer-look > p"))[0] }
 
 const tight = "Tight. They shed the rain, and any that a patch sends down."
 

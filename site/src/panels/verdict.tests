@@ -55,6 +55,24 @@ test "the men work after the fortieth night, and a job that still waits is value
   expect sums[3] == 180 and sums[..5].sum() == sums[5]
 }
 
+const sample_waiting: Str = embed "../rules/sample_waiting.json"
+
+test "the verdict on a saved decade gives each part of its worth, and the next rank up" {
+  tab = open_tab("/")
+  tab.store(:unsent, "diary", sample_waiting)
+  tab.reload()
+  expect tab.texts(css(".verdict h2")) == ["A Fine Old Inn"]
+  expect tab.texts(css(".sums :is(dt, dd)")) == [
+    "In the till", "£1,038",
+    "16 bedrooms", "£1,491",
+    "Its good name", "£300",
+    "Work that's paid for", "£173",
+    "Holes and rot", "−£354",
+    "The inn is worth", "£2,648",
+  ]
+  expect tab.is_visible("At £4,000 it would have been “The Pride of the County”.")
+}
+
 test "the last words add up the whole game" {
   var diary = players.play(:idler, 1871)
   diary.moves.insert(0, :order(:place_bucket(12)))
