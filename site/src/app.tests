@@ -1,6 +1,6 @@
-import test_tabs { css, open_blank_tab, open_tab }
+import test_tabs { css, open_tab }
 import ./rules/players
-import ./visit { resume, till }
+import ./visit { on_phone, resume, till }
 
 with test_tabs
 
@@ -129,10 +129,7 @@ test "clicking at random never breaks the page" {
 }
 
 test "the page fits a phone, and the cutaway can still be tapped when it's zoomed in" {
-  tab = open_blank_tab()
-  tab.add_touch_screen()
-  tab.resize(390, 800)
-  tab.visit("/")
+  tab = on_phone(390, 800)
   expect not tab.overflows_horizontally(css("html"))
   tab.tap("Zoom in")
   tab.tap("Bucket over the west side of Royal Suite")
@@ -140,10 +137,7 @@ test "the page fits a phone, and the cutaway can still be tapped when it's zoome
 }
 
 test "on a phone, a finger can book two jobs and put the second first" {
-  tab = open_blank_tab()
-  tab.add_touch_screen()
-  tab.resize(390, 800)
-  tab.visit("/")
+  tab = on_phone(390, 800)
   for slates in ["#slates-west_1", "#slates-east_1"] {
     tab.tap(css(slates))
     tab.tap("Lay new slates £35")
@@ -156,10 +150,7 @@ test "on a phone, a finger can book two jobs and put the second first" {
 
 test "on a phone, the warning that a job must wait isn't hidden behind the desk's buttons" {
   set_time_limit(120s)
-  tab = open_blank_tab()
-  tab.add_touch_screen()
-  tab.resize(390, 740)
-  tab.visit("/")
+  tab = on_phone(390, 740)
   tab.tap(css(each("#slates-west_1", "#timber-prop")))
   note = tab.bounding_box(css(".closer-look p + .order small"))
   expect 0.0 < note.y and note.y + note.height <= tab.bounding_box(css(".desk footer")).y

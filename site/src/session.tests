@@ -1,7 +1,7 @@
 import json
-import test_tabs { BrowserTab, TabStorageArea, css, open_blank_tab, open_tab, role, wait }
+import test_tabs { css, open_blank_tab, open_tab, role, wait }
 import ./rules/players
-import ./visit { figures, skip_night, till }
+import ./visit { figures, load, open_save, save_in_another_tab, saved, skip_night, till }
 
 with test_tabs
 
@@ -95,8 +95,7 @@ test "the game goes on when it can't be saved, and is all saved once it can be" 
 test "a damaged save starts a new game, and says so" {
   tab = open_tab("/")
   skip_night(tab)
-  tab.store(:unsent, "diary", `{"seed":1,"moves":[{"order":{"place_bucket":99}}]}`)
-  tab.reload()
+  load(tab, `{"seed":1,"moves":[{"order":{"place_bucket":99}}]}`)
   expect figures(tab) == ["Spring 1871", "£80", "40 of 100"]
   expect tab.has_text(css(".save-notice"), "Your saved game couldn't be read")
   skip_night(tab)
@@ -108,9 +107,7 @@ test "wherever a save is, the page either shows its game or warns before it's re
   set_time_limit(120s)
   whole = `{"seed":1871,"moves":["open_doors"]}`
   text = each(whole[..], whole[..20], `{"seed":1871,"moves":["a_later_release_has_this"]}`)
-  tab = open_tab("/")
-  tab.store(each(TabStorageArea.local, TabStorageArea.unsent), "diary", text)
-  tab.reload()
+  tab = if each(true, false) { open_save(none, older: text) } else { open_save(text) }
   warning = role(:alert)
   expect (till(tab), tab.count(warning)) == if text == whole { ("£101", 0) } else { ("£80", 1) }
   tab.click("Hire a porter")
@@ -164,7 +161,7 @@ test "a tab that slept on an old verdict can't wipe out the game that has been p
   set_time_limit(120s)
   tab = visit.resume(players.play(:idler, 1871))
   newer = players.play(:builder, 5, seasons: 30)
-  tab.store(:unsent, "diary", json.encode(newer), is_heard: false)
+  save_in_another_tab(tab, json.encode(newer), is_heard: false)
   tab.click("Inherit it again")
   tab.reload()
   expect figures(tab)[0] == "Autumn 1878"
@@ -178,7 +175,7 @@ test "whatever is done in a tab that's behind, it catches up and leaves the save
     Diary { seed: 5, moves: [:order(:furnish(:heron))] },
   )
   tab = visit.resume(seen)
-  tab.store(:unsent, "diary", json.encode(newer), is_heard: false)
+  save_in_another_tab(tab, json.encode(newer), is_heard: false)
   control = each(
     "Open for the night",
     "Undo",
@@ -189,13 +186,12 @@ test "whatever is done in a tab that's behind, it catches up and leaves the save
   tab.click(control)
   if control == "New game" { tab.click("Start again") }
 
-  expect tab.stored(:unsent, "diary") == json.encode(newer)
+  expect saved(tab) == json.encode(newer)
   expect tab.is_visible("Open for the night") and till(tab) == "£{newer.replay().inn.cash}"
 
   // Now that it has caught up, it takes orders again.
   tab.click("Hire a porter")
-  expect tab.stored(:unsent, "diary")
-    == json.encode(Diary(newer.seed, moves: newer.moves + [:order(:hire_porter)]))
+  expect saved(tab) == json.encode(Diary(newer.seed, moves: newer.moves + [:order(:hire_porter)]))
 }
 
 test "reloading doesn't lose the morning's receipts" {
@@ -232,7 +228,7 @@ test "at any step of a game, a reload or a new tab comes to what waiting would h
 test "the game is kept where a browser's crash can't take it" {
   tab = open_tab("/")
   tab.click("Hire a porter")
-  expect tab.stored(:unsent, "diary") == json.encode(Diary(1871, moves: [:order(:hire_porter)]))
+  expect saved(tab) == json.encode(Diary(1871, moves: [:order(:hire_porter)]))
 }
 
 test "a game that an earlier release saved goes on, and doesn't come back once it's given up" {
@@ -252,47 +248,38 @@ const unreadable = `{"seed":5,"moves":["open_doors","a_later_release_has_this"],
 const ended_in_ruin = `{"seed":1871,"moves":[` + List.filled(13, `"open_doors"`).join(",") + `]}`
 const left_in_the_morning = `{"seed":1871,"moves":["open_doors"],"has_news":true}`
 
-// `older` goes under the key of the earlier releases.
-fn open_with(saved: Text?, older: Text?, browser: Str = "tab") -> BrowserTab {
-  tab = open_tab("/", browser: browser)
-  tab.store(:local, "diary", older)
-  tab.store(:unsent, "diary", saved)
-  tab.reload()
-  tab
-}
-
 test "an older game doesn't hide that the save can't be read" {
-  tab = open_with(unreadable, each(ended_in_ruin, left_in_the_morning))
+  tab = open_save(unreadable, older: each(ended_in_ruin, left_in_the_morning))
   expect figures(tab)[..2] == ["Spring 1871", "£80"] and tab.is_visible("Open for the night")
   expect tab.texts(css(".save-notice"))
     == ["Your saved game couldn't be read. This new one will replace it when you make a move."]
 }
 
 test "with no save at all, the older game is opened" {
-  tab = open_with(none, ended_in_ruin)
+  tab = open_save(none, older: ended_in_ruin)
   expect tab.is_visible("The bank takes the keys") and tab.count(css(".replayed")) == 1
 }
 
 test "whatever the save is, an older game changes nothing that's shown or saved" {
   set_time_limit(300s)
-  saved = each(unreadable[..], unreadable[..20], "", `{"seed":1871}`, `{"seed":5,"edition":3}`)
+  save = each(unreadable[..], unreadable[..20], "", `{"seed":1871}`, `{"seed":5,"edition":3}`)
   older = each(
     ended_in_ruin[..],
     left_in_the_morning[..],
     `{"seed":7,"moves":[{"order":"hire_porter"}],"edition":3}`,
     "damaged",
   )
-  (alone, both) = (open_with(saved, none), open_with(saved, older, browser: "another"))
+  (alone, both) = (open_save(save), open_save(save, older: older, browser: "another"))
   for key in ["u", "n", "n"] {
     alone.press(key)
     both.press(key)
     expect both.screen() == alone.screen()
-    expect both.stored(:unsent, "diary") == alone.stored(:unsent, "diary")
+    expect saved(both) == saved(alone)
   }
 }
 
 test "an older game that's undone to its start doesn't come back" {
-  tab = open_with(none, `{"seed":1871,"moves":[{"order":"hire_porter"}]}`)
+  tab = open_save(none, older: `{"seed":1871,"moves":[{"order":"hire_porter"}]}`)
   tab.click("Undo")
   tab.reload()
   expect tab.is_visible("0 porters") and tab.count(css(".save-notice")) == 0

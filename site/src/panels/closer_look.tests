@@ -4,7 +4,7 @@ import ../rules/game { Diary, Move }
 import ../rules/night
 import ../rules/players
 import ../rules/works { Work }
-import ../visit { book, listed_for, next_day, resume, skip_night, till }
+import ../visit { give_order, listed_for, next_day, resume, skip_night, till }
 
 with test_tabs
 
@@ -103,7 +103,7 @@ test "shutting one room and refurnishing another changes the takings" {
 
 test "a shut room can be reopened, and putting it away brings back the welcome" {
   tab = open_tab("/")
-  book(tab, "Royal Suite", "Shut the room")
+  give_order(tab, "Royal Suite", "Shut the room")
   expect tab.texts(css("#room-suite .notice")) == ["Shut"]
   expect tab.has_text(css(".takings"), "8 guests will pay £75.")
   tab.click("Reopen the room")
@@ -114,7 +114,7 @@ test "a shut room can be reopened, and putting it away brings back the welcome" 
 
 test "a patch counts down its four nights, and then peels off" {
   tab = open_tab("/")
-  book(tab, "West slates 5", "Patch with tar £6")
+  give_order(tab, "West slates 5", "Patch with tar £6")
   expect report(tab).ends_with(" The patch will hold for 4 nights.")
   expect not tab.has_text(css(".closer-look"), "Patch with tar")
   for _ in 0..3 { next_day(tab) }
@@ -194,10 +194,10 @@ test "before a job is paid for, the desk says that it must wait, and behind how 
 
 test "booked slates can't be booked again, but can be patched or moved up" {
   tab = open_tab("/")
-  book(tab, "West slates 1", "Lay new slates £35")
+  give_order(tab, "West slates 1", "Lay new slates £35")
   expect till(tab) == "£45" and tab.texts(css(".at-risk .name")).has("Swan")
   expect tab.texts(css(".closer-look .order button")) == ["Patch with tar £6"]
-  book(tab, "East slates 1", "Lay new slates £35")
+  give_order(tab, "East slates 1", "Lay new slates £35")
   expect tab.texts(css("p.booked")) == ["Booked and paid for, as number 2 on the slater's list."]
   tab.click("Do this next")
   expect tab.texts(css("p.booked")) == ["Booked and paid for, as number 1 on the slater's list."]
@@ -206,8 +206,8 @@ test "booked slates can't be booked again, but can be patched or moved up" {
 
 test "a waiting timber goes on rotting, at no further charge" {
   tab = open_tab("/")
-  book(tab, "West knee", "Replace the timber £42")
-  book(tab, "West scissor beam", "Replace the timber £24")
+  give_order(tab, "West knee", "Replace the timber £42")
+  give_order(tab, "West scissor beam", "Replace the timber £24")
   expect tab.has_text(css(".closer-look"), "38% rotten")
   next_day(tab)
   expect tab.texts(css(".gauge :is(strong, li)"))
@@ -240,7 +240,7 @@ fn with_patch_above_new_slates(nights: Int, is_inspected: Bool) -> BrowserTab {
   moves += List.filled(nights, Move.open_doors)
   tab = resume(Diary(1871, moves: moves))
   if is_inspected { tab.click("Inspect the roof £20") }
-  book(tab, "East slates 4", "Patch with tar £6")
+  give_order(tab, "East slates 4", "Patch with tar £6")
   tab.press_in("East slates 5", "enter")
   tab
 }
@@ -302,7 +302,7 @@ test "on any day, what's said of tight slates is borne out by the night" {
   for diary in [1, 10].flat_map(seed => days_with_tar_above_tight_slates(seed, is_inspected)) {
     today = diary.replay().inn
     real = night.pass(today, today.weather())
-    tab.store(:unsent, "diary", json.encode(diary))
+    visit.save_in_another_tab(tab, json.encode(diary))
     var named = List<Text>()
     for slate in today.slates().filter(it => today.roof.condition(it) == :tight) {
       is_loosened = real.after.roof.wear_of(slate) >= 25

@@ -1,6 +1,6 @@
 import test_tabs { BrowserTab, TabStorageArea, css, open_tab, wait }
 import ../rules/players
-import ../visit { figures, resume, skip_night, till }
+import ../visit { figures, open_save, resume, saved, skip_night, till }
 
 with test_tabs
 
@@ -54,18 +54,16 @@ const porter_and_wing =
 
 const fifteen_nights = `{"seed":1871,"moves":[` + List.filled(15, `"open_doors"`).join(",") + `]}`
 
-fn open_save(text: Str, area: TabStorageArea = :unsent) -> BrowserTab {
-  tab = open_tab("/")
-  tab.store(area, "diary", text)
-  tab.reload()
-  tab
-}
-
 fn notices(tab: BrowserTab) -> List<Text> { tab.texts(css(".replayed")) }
 
 test "an old save says that a move lapsed, and opening it doesn't alter it" {
   area = each(TabStorageArea.local, TabStorageArea.unsent)
-  tab = open_save(porter_and_wing, area: area)
+  tab = if area == :local {
+    open_save(none, older: porter_and_wing)
+  } else {
+    open_save(porter_and_wing)
+  }
+
   for _ in 0..2 {
     expect till(tab) == "£80" and tab.is_visible("1 porter")
     expect notices(tab) == ["{replayed} 1 move lapsed."]
@@ -130,7 +128,7 @@ test "an earlier or later edition's notice outlasts all but a move, and any move
   expect notices(tab).is_empty()
   tab.reload()
   expect notices(tab).is_empty()
-  expect tab.stored(:unsent, "diary") is some(saved) and not saved.contains("west_wing")
+  expect saved(tab) is some(save) and not save.contains("west_wing")
 }
 
 test "a key that has nothing to do doesn't end the notice" {

@@ -1,7 +1,7 @@
 import test_tabs { BrowserTab, css, open_tab }
 import ../rules/game { Diary, Move }
 import ../rules/players
-import ../visit { book, listed_for, next_day, resume, till }
+import ../visit { give_order, listed_for, next_day, resume, till }
 
 with test_tabs
 
@@ -18,7 +18,7 @@ test "Do this next reorders a list for nothing, Undo takes that back, and a relo
   set_time_limit(120s)
   (west, east) = ("West slates 1 £35", "East slates 1 £35")
   tab = open_tab("/")
-  for slates in ["West slates 1", "East slates 1"] { book(tab, slates, "Lay new slates £35") }
+  for slates in ["West slates 1", "East slates 1"] { give_order(tab, slates, "Lay new slates £35") }
   expect_day(tab, "£10", [west, east])
   expect tab.count(css(".job-list button")) == 1
   tab.click("Do this next: East slates 1")
@@ -36,7 +36,7 @@ test "Do this next reorders a list for nothing, Undo takes that back, and a relo
 
 test "Undo takes back a booking, and gives back its price" {
   tab = open_tab("/")
-  book(tab, "West knee", "Replace the timber £42")
+  give_order(tab, "West knee", "Replace the timber £42")
   expect listed_for(tab, :carpenter) == ["West knee £42"] and listed_for(tab, :slater).is_empty()
   tab.click("Undo")
   expect till(tab) == "£80"
@@ -45,7 +45,7 @@ test "Undo takes back a booking, and gives back its price" {
 
 test "the desk says which slates tonight's gale holds up" {
   tab = resume(players.play(:idler, 1871, seasons: 2))
-  for slates in ["West slates 1", "East slates 1"] { book(tab, slates, "Lay new slates £35") }
+  for slates in ["West slates 1", "East slates 1"] { give_order(tab, slates, "Lay new slates £35") }
   expect held_up(tab) == ["West slates 1 £35", "Held up tonight by the west gale."]
 }
 

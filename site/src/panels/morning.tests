@@ -2,7 +2,7 @@ import test_tabs { BrowserTab, css, open_tab }
 import ../rules/game { Diary, Move }
 import ../rules/players
 import ../rules/rooms { Room }
-import ../visit { book, listed_for, next_day, refurnish, resume, skip_night, till }
+import ../visit { give_order, listed_for, next_day, refurnish, resume, skip_night, till }
 
 with test_tabs
 
@@ -90,7 +90,7 @@ test "a wet guest's receipt has their room's pints, and a dry guest's has only t
 
 test "the one pint that comes through the Royal Suite's floor costs £2" {
   tab = open_tab("/")
-  book(tab, "East slates 1", "Patch with tar £6")
+  give_order(tab, "East slates 1", "Patch with tar £6")
   skip_night(tab)
   expect wet_receipts(tab) == [
     "Royal Suite: 12 pints £24 back of £24",
@@ -104,7 +104,7 @@ test "the one pint that comes through the Royal Suite's floor costs £2" {
 
 test "five pints in the Royal Suite cost £10" {
   tab = open_tab("/")
-  book(tab, "East slates 1", "Patch with tar £6")
+  give_order(tab, "East slates 1", "Patch with tar £6")
   tab.click("Bucket over the east side of Royal Suite")
   for _ in 0..2 { next_day(tab) }
   tab.click("Hire a porter")
@@ -117,7 +117,7 @@ test "five pints in the Royal Suite cost £10" {
 test "six pints in the Royal Suite cost its whole rent" {
   tab = open_tab("/")
   tab.click("Hire a porter")
-  book(tab, "East slates 1", "Patch with tar £6")
+  give_order(tab, "East slates 1", "Patch with tar £6")
   for room in ["Coot", "Swan"] {
     tab.click("Bucket over the east side of {room}")
     next_day(tab)
@@ -144,7 +144,7 @@ test "a leak that's nearly caught costs less than the survey feared" {
 test "a damp room's refund doesn't rise with its fine furniture, which it keeps" {
   tab = open_tab("/")
   refurnish(tab, "Swan")
-  book(tab, "West slates 1", "Patch with tar £6")
+  give_order(tab, "West slates 1", "Patch with tar £6")
   skip_night(tab)
   expect wet_receipts(tab).has("Swan: 3 pints £6 back of £17")
   expect refunds_and_till(tab) == ("−£50", "£45") and tab.count(css(".ruined")) == 0
@@ -155,7 +155,7 @@ test "a damp room's refund doesn't rise with its fine furniture, which it keeps"
 test "a damp guest whose pints come to more than the rent gets just the rent, in the books too" {
   // Perch takes the guest from Coot, and 4 pints through Swan's floor.
   tab = open_tab("/")
-  book(tab, "Coot", "Shut the room")
+  give_order(tab, "Coot", "Shut the room")
   skip_night(tab)
   expect wet_receipts(tab) == [
     "Swan: 12 pints £13 back of £13",
@@ -169,7 +169,7 @@ test "a damp guest whose pints come to more than the rent gets just the rent, in
 test "on a phone, a wet guest's name has one line, and their figures have the next" {
   set_time_limit(120s)
   tab = open_tab("/")
-  book(tab, "East slates 1", "Patch with tar £6")
+  give_order(tab, "East slates 1", "Patch with tar £6")
   skip_night(tab)
   tab.resize(each(320, 390), 740)
   expect not tab.overflows_horizontally(css("html, .receipts"))
@@ -190,7 +190,7 @@ fn work_news(tab: BrowserTab) -> List<Text> { tab.texts(css(".work")) }
 
 test "booked slates leak for a night, and are still drawn broken in the morning that they're done" {
   tab = open_tab("/")
-  book(tab, "West slates 1", "Lay new slates £35")
+  give_order(tab, "West slates 1", "Lay new slates £35")
   skip_night(tab)
   for _ in 0..2 {
     expect tab.texts(css(".bedroom:has(.refund) .name")) == ["Swan", "Otter", "Coot"]
@@ -213,7 +213,7 @@ test "booked slates leak for a night, and are still drawn broken in the morning 
 
 test "a replaced timber still sags in the morning's picture, but its water counts as dried" {
   tab = open_tab("/")
-  book(tab, "West knee", "Replace the timber £42")
+  give_order(tab, "West knee", "Replace the timber £42")
   skip_night(tab)
   expect work_news(tab) == ["The carpenter finished West knee."]
   expect tab.count(css("#timber-west_knee .sagging")) == 1
@@ -222,7 +222,7 @@ test "a replaced timber still sags in the morning's picture, but its water count
 
 test "the slater passes over the side that faced the gale, and comes back to it" {
   tab = resume(players.play(:idler, 1871, seasons: 2))
-  for slates in ["West slates 1", "East slates 1"] { book(tab, slates, "Lay new slates £35") }
+  for slates in ["West slates 1", "East slates 1"] { give_order(tab, slates, "Lay new slates £35") }
   tab.click("Patch with tar £6")
   expect till(tab) == "£46"
   skip_night(tab)
@@ -245,8 +245,8 @@ test "a sagging rafter and its slates are both finished after one night" {
   tab.press_in("West slates 5", "enter")
   expect till(tab) == "£105" and tab.is_disabled("Lay new slates £49")
   expect tab.has_text(css(".closer-look"), "New slates won't sit on a sagging rafter.")
-  book(tab, "West rafter 5", "Replace the timber £41")
-  book(tab, "West slates 5", "Lay new slates £49")
+  give_order(tab, "West rafter 5", "Replace the timber £41")
+  give_order(tab, "West slates 5", "Lay new slates £49")
   skip_night(tab)
   expect work_news(tab)
     == ["The carpenter finished West rafter 5.", "The slater finished West slates 5."]
@@ -256,7 +256,7 @@ test "a sagging rafter and its slates are both finished after one night" {
 test "slates whose rafter begins to sag in the night are passed over, and stay first" {
   passed_over: List<Text> = ["The slater passed over West slates 1, because of a sagging rafter."]
   tab = resume(players.play(:idler, 1871, seasons: 6))
-  book(tab, "West slates 1", "Lay new slates £49")
+  give_order(tab, "West slates 1", "Lay new slates £49")
   skip_night(tab)
   expect tab.has_text(css(".damage"), "West rafter 1 has begun to sag.")
   expect work_news(tab) == passed_over

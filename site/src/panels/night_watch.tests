@@ -21,7 +21,7 @@ test "once every leak is stopped, not a drop gets in, and the morning has a rain
     next_day(tab)
   }
 
-  visit.book(tab, "East slates 6", "Patch with tar £6")
+  visit.give_order(tab, "East slates 6", "Patch with tar £6")
   expect till(tab) == "£135"
   tab.click("Open for the night")
 

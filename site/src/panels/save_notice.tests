@@ -1,5 +1,5 @@
 import test_tabs { BrowserTab, css, open_tab, wait }
-import ../visit { on_phone, till }
+import ../visit { on_phone, save_in_another_tab, saved, till }
 
 with test_tabs
 
@@ -47,7 +47,7 @@ test "on any screen, a notice about the save is in view however far the page was
   ] {
     // Another tab saves it, and then a reload goes back to the same place on the page.
     tab.scroll_by(css(".desk"), 0.0, 2000.0)
-    tab.store(:unsent, "diary", save)
+    save_in_another_tab(tab, save)
     expect_in_view(tab, notice, width, height)
     tab.reload()
     expect_in_view(tab, notice, width, height)
@@ -60,7 +60,7 @@ test "a notice makes room for what's picked, but one that comes afterward is in 
   tab = on_phone(568, 320, save: first.save)
   tab.tap("Swan")
   expect not tab.bounding_box(css(".save-notice")).overlaps(tab.bounding_box(css(".closer-look")))
-  tab.store(:unsent, "diary", next.save)
+  save_in_another_tab(tab, next.save)
   expect_in_view(tab, next, 568, 320)
 }
 
@@ -69,9 +69,9 @@ test "a tab that missed a save shows its notice at the next move, and leaves it 
   notice = each(Notice.replayed, Notice.unreadable)
   tab = open_tab("/")
   if each(false, true) { tab.click("Hire a porter") }
-  tab.store(:unsent, "diary", notice.save, is_heard: false)
+  save_in_another_tab(tab, notice.save, is_heard: false)
   tab.click(each("Hire a porter", "Open for the night"))
-  expect tab.stored(:unsent, "diary") == notice.save and tab.screen().contains(notice.words)
+  expect saved(tab) == notice.save and tab.screen().contains(notice.words)
 }
 
 test "a new game doesn't replace a save whose notice came behind the question about it" {
@@ -79,11 +79,11 @@ test "a new game doesn't replace a save whose notice came behind the question ab
   notice = each(Notice.replayed, Notice.unreadable)
   tab = open_tab("/")
   tab.click("New game")
-  tab.store(:unsent, "diary", notice.save)
+  save_in_another_tab(tab, notice.save)
   tab.click("Start again")
-  expect tab.stored(:unsent, "diary") == notice.save and tab.screen().contains(notice.words)
+  expect saved(tab) == notice.save and tab.screen().contains(notice.words)
   wait(1s)
   tab.click("New game")
   tab.click("Start again")
-  expect tab.stored(:unsent, "diary") != notice.save and not tab.screen().contains(notice.words)
+  expect saved(tab) != notice.save and not tab.screen().contains(notice.words)
 }

@@ -1,6 +1,6 @@
 import test_tabs { css, open_tab }
 import ../rules/players
-import ../visit { book, figures, resume, skip_night, till }
+import ../visit { figures, give_order, open_save, resume, skip_night, till }
 
 with test_tabs
 
@@ -37,8 +37,8 @@ test "the men work after the fortieth night, and a job that still waits is value
   expect today.lists.waiting.is_empty() and today.cash > 500 and today.parts == [:house]
   tab = resume(diary)
   tab.click("Inspect the roof £20")
-  book(tab, "East strut", css(".closer-look .order button"))
-  book(tab, "East wing", "Build the wing £180")
+  give_order(tab, "East strut", css(".closer-look .order button"))
+  give_order(tab, "East wing", "Build the wing £180")
   skip_night(tab)
   expect tab.texts(css(".work")) == ["The carpenter finished East strut."]
   tab.click("Close the books")
@@ -58,9 +58,7 @@ test "the men work after the fortieth night, and a job that still waits is value
 const sample_waiting: Str = embed "../rules/sample_waiting.json"
 
 test "the verdict on a saved decade gives each part of its worth, and the next rank up" {
-  tab = open_tab("/")
-  tab.store(:unsent, "diary", sample_waiting)
-  tab.reload()
+  tab = open_save(sample_waiting)
   expect tab.texts(css(".verdict h2")) == ["A Fine Old Inn"]
   expect tab.texts(css(".sums :is(dt, dd)")) == [
     "In the till", "£1,038",

@@ -3,7 +3,7 @@ import ../rules/frame { Timber }
 import ../rules/game { Diary, Move }
 import ../rules/inn
 import ../rules/players
-import ../visit { book, resume, skip_night, till }
+import ../visit { give_order, resume, skip_night, till }
 
 fn mark_at(tab: BrowserTab, transform: Str) -> List<Text> {
   tab.texts(css(".mark[transform='{transform}']"))
@@ -42,7 +42,7 @@ test "a booked wing is scaffolding, with no rooms or upkeep, until the next day"
   moves = buckets + List.filled(2, Move.order(:hire_porter)) + List.filled(4, Move.open_doors)
   tab = resume(Diary(1871, moves: moves))
   expect till(tab) == "£206" and tab.count(css(".scaffolding")) == 0
-  book(tab, "West wing", "Build the wing £180")
+  give_order(tab, "West wing", "Build the wing £180")
   expect tab.count(css(".scaffolding")) == 1 and mark_at(tab, "translate(69 570)") == ["1"]
   expect tab.has_text(css(".takings"), "9 guests will pay £99. Upkeep and wages come to £61.")
   skip_night(tab)
@@ -61,7 +61,7 @@ test "by day, a survey shows the wear on just the slates that are worn" with tes
   // East slates 6 run from 910 to 980.
   expect tab.texts(css(".wear[x='956']")) == ["56%"]
   expect tab.attribute("East slates 6", "aria-description") == "56% worn."
-  book(tab, "West slates 2", "Lay new slates £15")
+  give_order(tab, "West slates 2", "Lay new slates £15")
   expect tab.attribute("West slates 2", "aria-description")
     == "33% worn. Number 1 on the slater's list."
   for control in ["Open for the night", "Skip to morning"] {

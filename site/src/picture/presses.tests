@@ -1,5 +1,5 @@
 import test_tabs { BrowserTab, css, wait }
-import ../visit { figures, on_phone, picked, tap_at }
+import ../visit { figures, load, on_phone, picked, saved, tap_at }
 
 with test_tabs
 
@@ -30,7 +30,7 @@ test "on a phone held sideways, tapping a room twice only picks it" {
 // The notice about this goes with the first bucket, which moves the page too.
 const old_save = `{"seed":1871,"moves":["open_doors"]}`
 
-fn outcome(tab: BrowserTab) -> (Text?, Text) { (tab.stored(:unsent, "diary"), tab.screen()) }
+fn outcome(tab: BrowserTab) -> (Text?, Text) { (saved(tab), tab.screen()) }
 
 test "whatever is picked, and wherever it is on the screen, a second tap there does nothing" {
   set_time_limit(300s)
@@ -38,8 +38,7 @@ test "whatever is picked, and wherever it is on the screen, a second tap there d
   tab = on_phone(width, height)
   for id in ["#room-otter", "#slates-west_5", "#timber-prop", "#plot-east_wing", "#spot-10"] {
     for share in [0.4, 0.65, 0.9] {
-      tab.store(:unsent, "diary", old_save)
-      tab.reload()
+      load(tab, old_save)
       (x, y) = bring_to(tab, css(id), share * F64(height))
       untouched = outcome(tab)
       tap_at(tab, x, y)
