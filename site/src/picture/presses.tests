@@ -1,4 +1,5 @@
 import test_tabs { BrowserTab, css, wait }
+import ../saves { idle_game }
 import ../visit { figures, load, on_phone, picked, saved, tap_at }
 
 with test_tabs
@@ -27,9 +28,6 @@ test "on a phone held sideways, tapping a room twice only picks it" {
   expect tab.is_visible("Skip to morning")
 }
 
-// The notice about this goes with the first bucket, which moves the page too.
-const old_save = `{"seed":1871,"moves":["open_doors"]}`
-
 fn outcome(tab: BrowserTab) -> (Text?, Text) { (saved(tab), tab.screen()) }
 
 test "whatever is picked, and wherever it is on the screen, a second tap there does nothing" {
@@ -38,7 +36,8 @@ test "whatever is picked, and wherever it is on the screen, a second tap there d
   tab = on_phone(width, height)
   for id in ["#room-otter", "#slates-west_5", "#timber-prop", "#plot-east_wing", "#spot-10"] {
     for share in [0.4, 0.65, 0.9] {
-      load(tab, old_save)
+      // The notice about this save goes with the first bucket, which moves the page too.
+      load(tab, idle_game(1))
       (x, y) = bring_to(tab, css(id), share * F64(height))
       untouched = outcome(tab)
       tap_at(tab, x, y)
