@@ -1,7 +1,7 @@
 // Every test of the save: reloads, other tabs, damage, editions, older games and the notices.
 import json
 import test_tabs { BrowserTab, TabStorageArea, css, open_tab, role, wait }
-import ./rules/game { Diary }
+import ./rules/game { Diary, in_edition, todays_edition }
 import ./rules/players
 import ./visit {
   figures, load, on_phone, open_save, resume, save_in_another_tab, saved, skip_night, till,
@@ -129,11 +129,15 @@ test "a tab that slept on an old verdict can't wipe out the game that has been p
 
 test "whatever is done in a tab that's behind, it catches up and leaves the save alone" {
   set_time_limit(180s)
-  seen = Diary { seed: 1871, moves: [:order(:hire_porter)] }
-  newer = each(
-    Diary { ..seen, moves: seen.moves + [:open_doors, :order(:reslate(:west_1))] },
-    Diary { seed: 5, moves: [:order(:furnish(:heron))] },
+
+  // With edition 0, both saves have the same notice.
+  edition = each(todays_edition, 0)
+  seen = in_edition(Diary(1871, moves: [:order(:hire_porter)]), edition)
+  played = each(
+    Diary(1871, moves: seen.moves + [:open_doors, :order(:reslate(:west_1))]),
+    Diary(5, moves: [:order(:furnish(:heron))]),
   )
+  newer = in_edition(played, edition)
   tab = resume(seen)
   save_in_another_tab(tab, json.encode(newer), is_heard: false)
   control = each(

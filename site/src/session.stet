@@ -145,6 +145,6 @@ pub fn move_on() {
   match @phase {
     :planning => if not @is_over { open_doors() }
     :storm(_) => skip_storm()
-    :morning => save(Diary { ..@diary, has_news: false })
+    :morning => save(@diary.with_news_read())
   }
 }

@@ -63,7 +63,7 @@ test "a night with two patches and two buckets reads back as it was worked out b
   orders: List<Work> = [
     :patch(:west_1), :patch(:west_5), :place_bucket(5), :place_bucket(11), :hire_porter,
   ]
-  tab = visit.resume(Diary { seed: 1871, moves: orders.map(work => Move.order(work)) })
+  tab = visit.resume(Diary(1871, moves: orders.map(work => Move.order(work))))
   expect weather.on_turn(1871, 0).hourly.sorted() == [1, 2, 2, 2, 2, 3, 3, 3]
   skip_night(tab)
 
@@ -88,7 +88,7 @@ test "nothing can be ordered or picked in the night" {
 }
 
 test "guests who find every room shut are turned away, and nobody pays" {
-  tab = visit.resume(Diary { seed: 1871, moves: Room.all.map(room => Move.order(:shut(room))) })
+  tab = visit.resume(Diary(1871, moves: Room.all.map(room => Move.order(:shut(room)))))
   expect tab.has_text(css(".takings"), "You have no room for 8 more.")
   skip_night(tab)
   expect tab.is_visible("Nobody stayed.") and till(tab) == "£40"

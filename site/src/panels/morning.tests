@@ -43,7 +43,7 @@ const openings: List<List<Move>> = [
 
 test "the morning names just the rooms whose fine furniture is gone the next day" {
   set_time_limit(180s)
-  diaries = openings.map(moves => Diary { seed: 1871, moves }) + players.bodged_games()
+  diaries = openings.map(moves => Diary(1871, moves: moves)) + players.bodged_games()
   tab = resume(diaries[each(0..diaries.size)])
   furnished = css(".furnished .name")
   before = tab.texts(furnished)

@@ -37,7 +37,7 @@ test "a leak over empty rooms is no threat to the guests" {
 
 test "the sum counts £2 a pint, up to the rent, for a room that can only get damp" {
   // At worst, 8 pints overflow Swan's bucket and 8 more miss it. Swan holds 12, and Perch gets 4.
-  tab = resume(Diary { seed: 1871, moves: [:order(:place_bucket(10)), :order(:shut(:coot))] })
+  tab = resume(Diary(1871, moves: [:order(:place_bucket(10)), :order(:shut(:coot))]))
   expect tab.texts(css(".outlook"))
     == ["Guests may get wet in Swan, Otter and Perch, for up to £30 in refunds."]
 

@@ -150,7 +150,7 @@ test "no drip is drawn while the timbers still soak up all of a leak" with test_
   // The first hour has 1 pint of rain, so no leak brings more than 2, and each timber takes 1.
   seed = List.filled_by(50, it => it).first_where(it => weather.on_turn(it, 0).hourly[0] == 1)
     else panic("some night starts lightly")
-  tab = visit.resume(Diary { seed })
+  tab = visit.resume(Diary(seed))
   expect tab.count(css(".beam.damp")) == 0
   tab.click("Open for the night")
   expect (tab.count(css(".course")), tab.count(css(".drip"))) == (4, 0)

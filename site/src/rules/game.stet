@@ -11,15 +11,24 @@ pub const todays_edition = 3
 
 pub type Move = order(Work) | open_doors
 
-// `has_news` is true from when a night begins until its morning has been read. `edition` is that
-// of the rules that it was played by, and is 0 in a save from before there were editions.
-pub data Diary { seed: Int, moves: List<Move> = [], has_news: Bool = false, edition: Int = 0 }
+pub type Diary {
+  pub seed: Int,
+  pub moves: List<Move> = [],
+  // This is true from when a night begins until its morning has been read.
+  pub readonly has_news: Bool = false,
+  // That of the rules that it was played by, or 0 in a save from before there were editions. It's
+  // private so that no other file can build a diary that gets that default by mistake.
+  edition: Int = 0,
+}
+
 pub Diary is Json
 
 // A diary of today's edition.
 pub fn Diary.new(seed: Int, take moves: List<Move> = []) -> Diary {
   Diary { seed, moves, edition: todays_edition }
 }
+
+pub fn Diary.with_news_read(self) -> Diary { Diary { ..self, has_news: false } }
 
 // After a rollback, those may be a later edition's.
 pub fn Diary.was_played_by_other_rules(self) -> Bool {

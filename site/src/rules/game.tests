@@ -1,6 +1,8 @@
 import ./players
 import ./valuation
 
+pub fn in_edition(diary: Diary, edition: Int) -> Diary { Diary { ..diary, edition } }
+
 test "buckets put off ruin, repairs prevent it, and new rooms pay for themselves" {
   seed = each(1, 2, 1871)
   [idler, bucketeer, mender, builder] = players.Habit.all.map(
@@ -31,24 +33,24 @@ test "undo stops at a night or an inspection" {
 
   // An inspection is refused until the first year's survey has run out.
   kept = List.filled(4, Move.open_doors) + [barrier]
-  game = Diary { seed: 1871, moves: kept + [:order(:hire_porter)] }.replay()
+  game = Diary(1871, moves: kept + [:order(:hire_porter)]).replay()
   undone = game.diary_undone() else panic("a porter can be taken back")
   expect undone.moves == kept and undone.replay().diary_undone() is none
 }
 
 test "a diary whose only order lapsed has nothing to undo" {
-  expect Diary { seed: 0, moves: [:order(:build(:house))] }.replay().diary_undone() is none
+  expect Diary(0, moves: [:order(:build(:house))]).replay().diary_undone() is none
 }
 
 test "an inspection that lapsed showed nothing, so undo goes past it" {
-  game = Diary { seed: 1, moves: [:order(:hire_porter), :order(:inspect)] }.replay()
+  game = Diary(1, moves: [:order(:hire_porter), :order(:inspect)]).replay()
   expect game.diary_undone() is some(undone) and undone.moves.is_empty()
 }
 
 test "whatever has lapsed, undo goes back to the game before the last order that was done" (
   diary: Diary,
 ) {
-  var game = Diary { seed: diary.seed }.replay()
+  var game = Diary(diary.seed).replay()
   var expected: Game? = none
   for move in diary.moves {
     before = game
@@ -116,7 +118,7 @@ test "no rule has changed without a new edition" {
 
 test "a game that an earlier release saved goes as it did, until a guest is only damp" {
   diary = json.decode<Diary>(sample_save)
-  var game = Diary { seed: diary.seed }.replay()
+  var game = Diary(diary.seed).replay()
   refused = diary.moves.count(move => not game.play(move))
 
   // On the fifth night, Swan's two pints now cost £4, where they cost £7.
