@@ -33,7 +33,7 @@ const not_read =
   "Your saved game couldn't be read. This new one will replace it when you make a move."
 
 // Each notice, with a save that brings it and the till that the page then shows.
-table Notice | words: Str   | save: Str            | till: Str {
+table Sample | words: Str   | save: Str            | till: Str {
   replayed   | was_replayed | from_edition_2       | "£105"
   unreadable | not_read     | from_a_later_release | "£80"
 }
@@ -317,7 +317,7 @@ test "an older game that's undone to its start doesn't come back" {
 
 // A notice is seen before its save is replaced.
 
-fn expect_in_view(tab: BrowserTab, notice: Notice, width: Int, height: Int) {
+fn expect_in_view(tab: BrowserTab, notice: Sample, width: Int, height: Int) {
   target = css("p", showing: notice.words)
   box = tab.bounding_box(target)
   expect box.x >= 0.0 and box.x + box.width <= F64(width)
@@ -333,7 +333,7 @@ fn expect_in_view(tab: BrowserTab, notice: Notice, width: Int, height: Int) {
 
 test "on a short phone screen, a notice about the save is in view when the page opens" {
   set_time_limit(120s)
-  notice = each(Notice.replayed, Notice.unreadable)
+  notice = each(Sample.replayed, Sample.unreadable)
   (width, height) = each((390, 664), (360, 640), (320, 568), (844, 390))
   tab = on_phone(width, height, save: notice.save)
   expect_in_view(tab, notice, width, height)
@@ -345,11 +345,11 @@ test "on any screen, a notice about the save is in view however far the page was
   (width, height) = each((320, 568), (568, 320), (895, 400), (932, 430), (1366, 768))
   tab = on_phone(width, height)
   for (notice, save) in [
-    (Notice.replayed, Notice.replayed.save),
-    (Notice.unreadable, Notice.unreadable.save),
-    (Notice.replayed, left_in_the_morning),
+    (Sample.replayed, Sample.replayed.save),
+    (Sample.unreadable, Sample.unreadable.save),
+    (Sample.replayed, left_in_the_morning),
     // This ends in ruin, and has the longest notice.
-    (Notice.replayed, idle_game(25)),
+    (Sample.replayed, idle_game(25)),
   ] {
     // Another tab saves it, and then a reload goes back to the same place on the page.
     tab.scroll_by(css(".desk"), 0.0, 2000.0)
@@ -362,7 +362,7 @@ test "on any screen, a notice about the save is in view however far the page was
 
 test "a notice makes room for what's picked, but one that comes afterward is in view" {
   set_time_limit(120s)
-  (first, next) = each((Notice.replayed, Notice.unreadable), (Notice.unreadable, Notice.replayed))
+  (first, next) = each((Sample.replayed, Sample.unreadable), (Sample.unreadable, Sample.replayed))
   tab = on_phone(568, 320, save: first.save)
   tab.tap("Swan")
   expect not tab.bounding_box(css(".save-notice")).overlaps(tab.bounding_box(css(".closer-look")))
@@ -372,7 +372,7 @@ test "a notice makes room for what's picked, but one that comes afterward is in 
 
 test "a tab that missed a save shows its notice at the next move, and leaves it alone" {
   set_time_limit(180s)
-  notice = each(Notice.replayed, Notice.unreadable)
+  notice = each(Sample.replayed, Sample.unreadable)
   tab = open_tab("/")
   if each(false, true) { tab.click("Hire a porter") }
   save_in_another_tab(tab, notice.save, is_heard: false)
@@ -382,7 +382,7 @@ test "a tab that missed a save shows its notice at the next move, and leaves it 
 
 test "a new game doesn't replace a save whose notice came behind the question about it" {
   set_time_limit(120s)
-  notice = each(Notice.replayed, Notice.unreadable)
+  notice = each(Sample.replayed, Sample.unreadable)
   tab = open_tab("/")
   tab.click("New game")
   save_in_another_tab(tab, notice.save)

@@ -1,5 +1,4 @@
-// The page's state: the saved diary, and how much of its latest night has been watched.
-import storage
+// The game as it's being played: the time of day, what's picked, and the moves that the page makes.
 import ./rules/frame { Part, Spot, Timber }
 import ./rules/game { Diary, Entry, Game, Move }
 import ./rules/inn { Inn }
@@ -9,6 +8,7 @@ import ./rules/rooms { Room }
 import ./rules/scene { Scene, at_dawn, at_hour, at_the_end, by_day }
 import ./rules/weather
 import ./rules/works { Work }
+import ./saves
 
 const hour_on_screen = 700ms
 
@@ -17,40 +17,18 @@ pub type Phase = planning | storm(hour: Int) | morning
 // Something in the cutaway that can be picked, to see it on the desk.
 pub type Thing = slates(Slate) | timber(Timber) | room(Room) | spot(Spot) | plot(Part)
 
-// What a player has to be told about their save, before a move replaces it.
-pub type Warning = unreadable | replayed
-
 var storm_hour: Int? = none
 pub var picked: Thing? = none
 
-// Everyone's first game has the same weather.
-const first_game = Diary(1871)
-
-// Only this area keeps the latest moves if the browser is killed.
-live new_diary = storage.slot("diary", first_game, area: :unsent, on.outside_change: clear_desk())
-
-// Earlier releases saved the game here. It's only read, and only while there's no newer save.
-live old_diary = storage.slot("diary", first_game)
-
-live has_save = @new_diary.found is not none or @new_diary.is_unreadable
-live diary: Diary = if @has_save { @new_diary.value } else { @old_diary.value }
-live is_unreadable = if @has_save { @new_diary.is_unreadable } else { @old_diary.is_unreadable }
-
-pub live save_warning: Warning? = if @is_unreadable {
-  :unreadable
-} else if @diary.was_played_by_other_rules() {
-  :replayed
-} else {
-  none
-}
+pub live save = saves.saved_game(on.interrupt: clear_desk())
 
 pub live phase: Phase = match @storm_hour {
   some(hour) => :storm(hour)
-  none => if @diary.has_news { :morning } else { :planning }
+  none => if @save.diary.has_news { :morning } else { :planning }
 }
 
-pub live game: Game = @diary.replay()
-pub live lapsed_moves = @diary.moves.size - @game.moves.size
+pub live game: Game = @save.diary.replay()
+pub live lapsed_moves = @save.diary.moves.size - @game.moves.size
 pub live is_over = @game.inn.ending() is not none
 pub live takes_orders = @phase == :planning and not @is_over
 pub live can_undo = @phase == :planning and @game.diary_undone() is not none
@@ -72,25 +50,14 @@ pub live books: List<Entry> = if @phase is :storm(_) {
   @game.books
 }
 
-// Every change to the diary goes through this. A tab that was frozen may have missed another's
-// moves, and then it only catches up, and returns false.
-fn save(next: Diary) -> ignorable Bool {
-  seen = (@diary, @save_warning)
-  @new_diary.read_again()
-  @old_diary.read_again()
-  if (@diary, @save_warning) != seen { return false }
-  @new_diary.set(next)
-  true
-}
-
-fn write_down(move: Move) -> ignorable Bool { save(@game.diary_with(move)) }
+fn write_down(move: Move) -> ignorable Bool { @save.write(@game.diary_with(move)) }
 
 pub fn order(work: Work) {
   if @takes_orders and work.refusal(@game.inn) is none { write_down(:order(work)) }
 }
 
 pub fn undo() {
-  if @game.diary_undone() is some(earlier) { save(earlier) }
+  if @game.diary_undone() is some(earlier) { @save.write(earlier) }
 }
 
 // Setting out buckets is so common that picking a bare spot does it at once.
@@ -129,22 +96,15 @@ fn clear_desk() {
   put_down()
 }
 
-// `on.outside_change` misses a save that can't be read, and an earlier release's.
-task make_way_for_notice {
-  restart on @save_warning
-
-  if @save_warning is not none { clear_desk() }
-}
-
 pub fn start_again() {
   clear_desk()
-  save(Diary(Random.below(1_000_000)))
+  @save.write(Diary(Random.below(1_000_000)))
 }
 
 pub fn move_on() {
   match @phase {
     :planning => if not @is_over { open_doors() }
     :storm(_) => skip_storm()
-    :morning => save(@diary.with_news_read())
+    :morning => @save.write(@save.diary.with_news_read())
   }
 }

@@ -35,15 +35,15 @@ pub view Masthead(on.books, on.guide) {
 action ask_to_start_again() {
   skip if running
 
-  warning = session.save_warning
-  is_sure = await dialog.confirm(
+  if await session.save.confirm(() => await is_giving_up()) { session.start_again() }
+}
+
+fn is_giving_up() -> Bool {
+  await dialog.confirm(
     "Give up this inn?",
     detail: "You'll inherit it afresh, with different weather.",
     accept: "Start again",
     decline: "Keep playing",
     is_destructive: true,
   )
-
-  // A notice that another tab has brought meanwhile may have been behind the dialog.
-  if is_sure and session.save_warning == warning { session.start_again() }
 }

@@ -6,11 +6,11 @@ import ../session
 pub view SaveNotice() {
   is_pinned = session.picked is none
 
-  if session.save_warning == :unreadable {
+  if session.save.notice == :unreadable {
     <p class="save-notice alert danger" class.pinned={is_pinned} role="alert">
       "Your saved game couldn't be read. This new one will replace it when you make a move."
     </p>
-  } else if session.save_warning == :replayed {
+  } else if session.save.notice == :replayed {
     <p class="save-notice replayed alert warning" class.pinned={is_pinned} role="status">
       "The rules have changed, and your game has been replayed by the new ones."
       if session.lapsed_moves > 0 { " {session.lapsed_moves.with_noun("move", "moves")} lapsed." }
