@@ -3,11 +3,11 @@ import ./rules/frame { Part, Spot, Timber }
 import ./rules/game { Diary, Entry, Game, Move }
 import ./rules/inn { Inn }
 import ./rules/night
+import ./rules/orders { Order }
 import ./rules/roof { Slate }
 import ./rules/rooms { Room }
 import ./rules/scene { Scene, at_dawn, at_hour, at_the_end, by_day }
 import ./rules/weather
-import ./rules/works { Work }
 import ./saves
 
 const hour_on_screen = 700ms
@@ -52,8 +52,8 @@ pub live books: List<Entry> = if @phase is :storm(_) {
 
 fn write_down(move: Move) -> ignorable Bool { @save.write(@game.diary_with(move)) }
 
-pub fn order(work: Work) {
-  if @takes_orders and work.refusal(@game.inn) is none { write_down(:order(work)) }
+pub fn give_order(order: Order) {
+  if @takes_orders and order.refusal(@game.inn) is none { write_down(:order(order)) }
 }
 
 pub fn undo() {
@@ -63,8 +63,8 @@ pub fn undo() {
 // Setting out buckets is so common that picking a bare spot does it at once.
 pub fn pick(thing: Thing) {
   if not @takes_orders { return }
-  if thing is :spot(spot) and Work.place_bucket(spot).refusal(@game.inn) is none {
-    return order(:place_bucket(spot))
+  if thing is :spot(spot) and Order.place_bucket(spot).refusal(@game.inn) is none {
+    return give_order(:place_bucket(spot))
   }
 
   @picked = thing

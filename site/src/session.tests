@@ -60,10 +60,10 @@ test "a night that was skipped doesn't come back" {
 }
 
 test "a night with two patches and two buckets reads back as it was worked out by hand" {
-  orders: List<Work> = [
+  orders: List<Order> = [
     :patch(:west_1), :patch(:west_5), :place_bucket(5), :place_bucket(11), :hire_porter,
   ]
-  tab = visit.resume(Diary(1871, moves: orders.map(work => Move.order(work))))
+  tab = visit.resume(Diary(1871, moves: orders.map(order => Move.order(order))))
   expect weather.on_turn(1871, 0).hourly.sorted() == [1, 2, 2, 2, 2, 3, 3, 3]
   skip_night(tab)
 

@@ -20,14 +20,14 @@ pub Line is fields.Fields
 
 fn lines_of(books: [Entry]) -> List<Line> {
   List.filled_by(books.size, season => {
-    Entry { accounts, works, cash } = books[season]
+    Entry { accounts, spent, cash } = books[season]
     Line {
       season,
       rent: accounts.rent,
       refunds: accounts.refunds,
       wages: accounts.wages,
       upkeep: accounts.upkeep,
-      works,
+      works: spent,
       till: cash,
     }
   })

@@ -75,9 +75,9 @@ view AtSlates(slate: Slate, inn: Inn) {
       " The patch will hold for {inn.roof.patch_left(slate).with_noun("night", "nights")}."
     }
   </p>
-  <BookingButton work={:reslate(slate)} label="Lay new slates"/>
+  <BookingButton order={:reslate(slate)} label="Lay new slates"/>
   <OrderButton
-    work={:patch(slate)}
+    order={:patch(slate)}
     label="Patch with tar"
     hint="For {patch_seasons} nights the water runs on down the roof, and gets in under any old or loose slates."
   />
@@ -109,7 +109,7 @@ view AtTimber(timber: Timber, inn: Inn) {
     if inn.water.in_timber(timber) > 0 { " It's damp from the last storm." }
   </p>
   <BookingButton
-    work={:replace(timber)}
+    order={:replace(timber)}
     label="Replace the timber"
     hint="The further it rots, the more this costs."
   />
@@ -126,16 +126,16 @@ view AtRoom(room: Room, inn: Inn) {
     }
   </p>
   if inn.shut.has(room) {
-    <OrderButton work={:reopen(room)} label="Reopen the room"/>
+    <OrderButton order={:reopen(room)} label="Reopen the room"/>
   } else {
     <OrderButton
-      work={:shut(room)}
+      order={:shut(room)}
       label="Shut the room"
       hint="Guests take the best rooms that are open."
     />
   }
   <OrderButton
-    work={:furnish(room)}
+    order={:furnish(room)}
     label="Refurnish it"
     hint="Adds {pounds(furnished_premium)} to the rent, until a soaking ruins it."
   />
@@ -145,13 +145,13 @@ view AtSpot(spot: Spot, inn: Inn) {
   if inn.bucket_at(spot) is some(pints) {
     <p>"The bucket {rooms.place_of(spot)} holds {pints} of its {bucket_pints} pints."</p>
     <OrderButton
-      work={:lift_bucket(spot)}
+      order={:lift_bucket(spot)}
       label="Pick it up"
       hint="It costs nothing to set down again."
     />
   } else {
     <p>"The boards are bare {rooms.place_of(spot)}."</p>
-    <OrderButton work={:place_bucket(spot)} label="Set down a bucket"/>
+    <OrderButton order={:place_bucket(spot)} label="Set down a bucket"/>
   }
 }
 
@@ -162,5 +162,5 @@ view AtPlot(part: Part) {
     "Its bedrooms, {listed(added)}, let for {pounds(added.sum(room => Int(room.rent)))} together. "
     "It adds {pounds(wing_upkeep)} to the upkeep, and has a roof of its own to look after."
   </p>
-  <BookingButton work={:build(part)} label="Build the wing"/>
+  <BookingButton order={:build(part)} label="Build the wing"/>
 }

@@ -2,8 +2,8 @@ import json
 import test_tabs { BrowserTab, css, open_tab }
 import ../rules/game { Diary, Move }
 import ../rules/night
+import ../rules/orders { Order }
 import ../rules/players
-import ../rules/works { Work }
 import ../visit { give_order, listed_for, next_day, resume, skip_night, till }
 
 with test_tabs
@@ -233,10 +233,10 @@ test "a waiting timber doesn't give its rot away once the survey is out of date"
 
 // East slates 5 are new on the second night, and East slates 4 above them are patched in the end.
 fn with_patch_above_new_slates(nights: Int, is_inspected: Bool) -> BrowserTab {
-  first_day: List<Work> = [
+  first_day: List<Order> = [
     :place_bucket(3), :place_bucket(5), :place_bucket(10), :place_bucket(11), :hire_porter,
   ]
-  var moves = first_day.map(work => Move.order(work)) + [:open_doors, :order(:reslate(:east_5))]
+  var moves = first_day.map(order => Move.order(order)) + [:open_doors, :order(:reslate(:east_5))]
   moves += List.filled(nights, Move.open_doors)
   tab = resume(Diary(1871, moves: moves))
   if is_inspected { tab.click("Inspect the roof £20") }

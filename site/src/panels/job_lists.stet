@@ -57,6 +57,6 @@ fn id_of(trade: Trade) -> HtmlName { "list-{trade.name}" }
 
 // The head of a list has no button, so the list itself takes over the focus.
 fn do_next(job: Job) {
-  session.order(:do_next(job))
+  session.give_order(:do_next(job))
   Window.focus(id_of(job.trade()))
 }

@@ -45,12 +45,12 @@ pub view Morning(night: Night, shift: Shift) {
     </section>
   }
 
-  work = news.of_the_work(shift)
+  jobs = news.of_the_jobs(shift)
 
-  if not work.is_empty() {
+  if not jobs.is_empty() {
     <section>
       <h3>"The slater and the carpenter"</h3>
-      for line in work { <p class="work">{line}</p> }
+      for line in jobs { <p class="work">{line}</p> }
     </section>
   }
   if not receipts.is_empty() { <Receipts receipts={receipts}/> }

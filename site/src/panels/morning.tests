@@ -186,7 +186,7 @@ test "on a phone, a wet guest's name has one line, and their figures have the ne
   }
 }
 
-fn work_news(tab: BrowserTab) -> List<Text> { tab.texts(css(".work")) }
+fn job_news(tab: BrowserTab) -> List<Text> { tab.texts(css(".work")) }
 
 test "booked slates leak for a night, and are still drawn broken in the morning that they're done" {
   tab = open_tab("/")
@@ -195,7 +195,7 @@ test "booked slates leak for a night, and are still drawn broken in the morning 
   for _ in 0..2 {
     expect tab.texts(css(".bedroom:has(.refund) .name")) == ["Swan", "Otter", "Coot"]
     expect tab.texts(css(".sums dd"))[1] == "−£31" and till(tab) == "£66"
-    expect work_news(tab) == ["The slater finished West slates 1."]
+    expect job_news(tab) == ["The slater finished West slates 1."]
     expect (tab.count(css("#slates-west_1 .is-broken")), tab.count(css(".course"))) == (1, 4)
     tab.reload()
   }
@@ -208,14 +208,14 @@ test "booked slates leak for a night, and are still drawn broken in the morning 
   }
 
   skip_night(tab)
-  expect work_news(tab).is_empty()
+  expect job_news(tab).is_empty()
 }
 
 test "a replaced timber still sags in the morning's picture, but its water counts as dried" {
   tab = open_tab("/")
   give_order(tab, "West knee", "Replace the timber £42")
   skip_night(tab)
-  expect work_news(tab) == ["The carpenter finished West knee."]
+  expect job_news(tab) == ["The carpenter finished West knee."]
   expect tab.count(css("#timber-west_knee .sagging")) == 1
   expect tab.texts(css(".gauge li")) == ["0 caught", "118 soaked up", "8 dried", "0 drained away"]
 }
@@ -228,7 +228,7 @@ test "the slater passes over the side that faced the gale, and comes back to it"
   skip_night(tab)
   expect tab.texts(css(".wet .name")).has("Royal Suite")
   expect tab.texts(css(".sums dd"))[1] == "−£37" and till(tab) == "£38"
-  expect work_news(tab) == [
+  expect job_news(tab) == [
     "The slater finished East slates 1.",
     "The slater passed over West slates 1, because of the west gale.",
   ]
@@ -237,7 +237,7 @@ test "the slater passes over the side that faced the gale, and comes back to it"
   expect (tab.count(css("#slates-east_1 .is-tight")), tab.count(css(".patch"))) == (1, 0)
   expect tab.has_text(css(".desk"), "east gale")
   skip_night(tab)
-  expect work_news(tab) == ["The slater finished West slates 1."]
+  expect job_news(tab) == ["The slater finished West slates 1."]
 }
 
 test "a sagging rafter and its slates are both finished after one night" {
@@ -248,7 +248,7 @@ test "a sagging rafter and its slates are both finished after one night" {
   give_order(tab, "West rafter 5", "Replace the timber £41")
   give_order(tab, "West slates 5", "Lay new slates £49")
   skip_night(tab)
-  expect work_news(tab)
+  expect job_news(tab)
     == ["The carpenter finished West rafter 5.", "The slater finished West slates 5."]
   expect till(tab) == "−£15"
 }
@@ -259,11 +259,11 @@ test "slates whose rafter begins to sag in the night are passed over, and stay f
   give_order(tab, "West slates 1", "Lay new slates £49")
   skip_night(tab)
   expect tab.has_text(css(".damage"), "West rafter 1 has begun to sag.")
-  expect work_news(tab) == passed_over
+  expect job_news(tab) == passed_over
   tab.press("n")
   expect tab.texts(css(".held")) == ["Held up tonight by a sagging rafter."]
   skip_night(tab)
-  expect work_news(tab) == passed_over
+  expect job_news(tab) == passed_over
   tab.press("n")
   expect listed_for(tab, :slater) == ["West slates 1 £49"] and till(tab) == "£7"
 }

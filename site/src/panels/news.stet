@@ -45,7 +45,7 @@ pub fn of_the_roof(night: Night) -> List<Text> {
   news
 }
 
-pub fn of_the_work(shift: Shift) -> List<Text> {
+pub fn of_the_jobs(shift: Shift) -> List<Text> {
   shift.finished.map(job => "The {job.trade().name} finished {job.label()}.")
     + shift.passed_over.map(
       delay => "The slater passed over {delay.job.label()}, because of {reasons(delay.hindrances)}."

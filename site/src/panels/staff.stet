@@ -1,7 +1,7 @@
 // The porters and the surveyor.
 import icons { Icon }
 import ../rules/inn { Inn, porter_wage, survey_seasons }
-import ../rules/works { Work }
+import ../rules/orders { Order }
 import ../session
 import ./order_button { OrderButton }
 import ./words { pounds }
@@ -13,16 +13,16 @@ pub view Staff(inn: Inn) {
       <button
         class="icon end"
         aria-label="Dismiss a porter"
-        disabled={Work.dismiss_porter.refusal(inn) is not none}
-        on.click={session.order(:dismiss_porter)}
+        disabled={Order.dismiss_porter.refusal(inn) is not none}
+        on.click={session.give_order(:dismiss_porter)}
       >
         <Icon name={icons.minus}/>
       </button>
       <button
         class="icon"
         aria-label="Hire a porter"
-        disabled={Work.hire_porter.refusal(inn) is not none}
-        on.click={session.order(:hire_porter)}
+        disabled={Order.hire_porter.refusal(inn) is not none}
+        on.click={session.give_order(:hire_porter)}
       >
         <Icon name={icons.plus}/>
       </button>
@@ -38,7 +38,7 @@ pub view Staff(inn: Inn) {
     } else {
       <h3>"The survey is out of date"</h3>
       <OrderButton
-        work={:inspect}
+        order={:inspect}
         label="Inspect the roof"
         hint="See the rot and the water for {survey_seasons} nights. This can't be undone."
       />

@@ -24,7 +24,7 @@ pub view Verdict(game: Game, ending: Ending) {
     <p class="totals">
       "You took {pounds(game.books.sum(it => it.accounts.rent))} in rent, "
       "gave {pounds(game.books.sum(it => it.accounts.refunds))} of it back, "
-      "and spent {pounds(game.books.sum(it => it.works))} on the inn."
+      "and spent {pounds(game.books.sum(it => it.spent))} on the inn."
     </p>
     <button class="primary" on.click={session.start_again()}>"Inherit it again"</button>
   </section>
@@ -36,7 +36,7 @@ view Appraisal(inn: Inn) {
   waiting: List<(Text, Int)> = if inn.lists.waiting.is_empty() {
     []
   } else {
-    [("Work that's paid for", worth.paid_work)]
+    [("Work that's paid for", worth.waiting_jobs)]
   }
 
   <small>"Ten years on, the county guide calls it"</small>

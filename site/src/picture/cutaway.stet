@@ -1,10 +1,10 @@
 // The whole picture, layer by layer.
 import browser
 import ../rules/frame { Part, Timber }
+import ../rules/orders
 import ../rules/roof { Slate }
 import ../rules/rooms { Room }
 import ../rules/scene { Scene }
-import ../rules/works
 import ../session { Thing }
 import ./bedroom { Bedroom }
 import ./house
@@ -87,7 +87,7 @@ view WaterLayer(scene: Scene) {
 }
 
 view LoftLayer(scene: Scene) {
-  price = if scene.time == :day { some(works.price_of_bucket(scene.inn)) } else { none }
+  price = if scene.time == :day { some(orders.price_of_bucket(scene.inn)) } else { none }
 
   for spot in scene.bucket_spots() {
     <Pickable thing={:spot(spot)} label="Bucket {rooms.place_of(spot)}">

@@ -3,13 +3,13 @@ import json { Json }
 import ./inn { Inn }
 import ./jobs { Job }
 import ./night { Accounts, Night }
+import ./orders { Order }
 import ./shift { Shift }
-import ./works { Work }
 
 // Add one to this whenever a rule changes, as README.md says.
 pub const todays_edition = 3
 
-pub type Move = order(Work) | open_doors
+pub type Move = order(Order) | open_doors
 
 pub type Diary {
   pub seed: Int,
@@ -35,8 +35,8 @@ pub fn Diary.was_played_by_other_rules(self) -> Bool {
   @edition != todays_edition and not @moves.is_empty()
 }
 
-// A season's accounts, what was spent on works before its storm, and the cash after it.
-pub data Entry { accounts: Accounts, works: Int, cash: Int }
+// A season's accounts, what was spent on orders before its storm, and the cash after it.
+pub data Entry { accounts: Accounts, spent: Int, cash: Int }
 
 // `moves` has only those that were really done.
 pub data Game {
@@ -73,7 +73,7 @@ pub fn Game.play(edit self, move: Move) -> Bool {
     @last_night is some(passed)
       and passed == night.pass(old @inn, old @inn.weather())
       and @last_shift is some(worked)
-      and worked == shift.work(passed.after, passed.weather.gale)
+      and worked == shift.do_jobs(passed.after, passed.weather.gale)
       and @inn == worked.after
   }
 
@@ -88,10 +88,10 @@ pub fn Game.play(edit self, move: Move) -> Bool {
 
   claim if move != :open_doors { @books == old @books }
 
-  // An order that isn't refused is done, and paid for.
-  claim if move is :order(work) { result == (work.refusal(old @inn) is none) }
-  claim if move is :order(work) and result {
-    work.is_done(old @inn, @inn) and @inn.cash == old @inn.cash - work.price(old @inn)
+  // An order that isn't refused is carried out, and paid for.
+  claim if move is :order(order) { result == (order.refusal(old @inn) is none) }
+  claim if move is :order(order) and result {
+    order.has_taken_effect(old @inn, @inn) and @inn.cash == old @inn.cash - order.price(old @inn)
   }
 
   // Whatever is played, a job that was paid for is either finished or still waiting, and not both.
@@ -116,17 +116,17 @@ pub fn Game.play(edit self, move: Move) -> Bool {
   claim @inn.water.carries_on_from(old @inn.water)
 
   match move {
-    :order(work) => {
-      price = work.price(@inn)
-      work.carry_out(edit @inn) catch _ { return false }
+    :order(order) => {
+      price = order.price(@inn)
+      order.carry_out(edit @inn) catch _ { return false }
       @spent += price
     }
     :open_doors => {
       if @inn.ending() is not none { return false }
       passed = night.pass(@inn, @inn.weather())
-      worked = shift.work(passed.after, passed.weather.gale)
+      worked = shift.do_jobs(passed.after, passed.weather.gale)
       @inn = worked.after
-      @books.push(Entry { accounts: passed.accounts, works: @spent, cash: @inn.cash })
+      @books.push(Entry { accounts: passed.accounts, spent: @spent, cash: @inn.cash })
       @spent = 0
       @last_night = passed
       @last_shift = worked

@@ -25,7 +25,7 @@ test "buckets alone end in ruin, but surveys, buckets, careful tar and repairs t
 
 test "the books explain every pound, whatever is played" (diary: Diary) {
   game = diary.replay()
-  expect game.inn.cash == 80 + game.books.sum(it => it.accounts.profit() - it.works) - game.spent
+  expect game.inn.cash == 80 + game.books.sum(it => it.accounts.profit() - it.spent) - game.spent
 }
 
 test "undo stops at a night or an inspection" {

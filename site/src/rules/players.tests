@@ -3,16 +3,16 @@ import ./frame { Part }
 import ./game { Diary, Game }
 import ./inn
 import ./night
+import ./orders { Order }
 import ./roof { Slate }
-import ./works { Work }
 
 // Each does all that the one before does, and more.
 pub type Habit = idler | bucketeer | mender | builder
 
 type Player { game: Game, diary: Diary }
 
-fn Player.order(edit self, work: Work) {
-  if @game.play(:order(work)) { @diary.moves.push(:order(work)) }
+fn Player.order(edit self, order: Order) {
+  if @game.play(:order(order)) { @diary.moves.push(:order(order)) }
 }
 
 pub fn play(habit: Habit, seed: Int, seasons: Int = 40) -> Diary {

@@ -1,4 +1,4 @@
-// The work that the carpenter and the slater do after a night. Nothing else mends the inn.
+// The jobs that the carpenter and the slater do after a night. Nothing else mends the inn.
 import ./frame { Part, Spot, Timber }
 import ./inn { Inn }
 import ./jobs { Booked, Job, Trade }
@@ -58,7 +58,7 @@ spec fn are_done(jobs: [Job], before: Inn, after: Inn) -> Bool {
 }
 
 // `dawn` is the inn as the night left it, and `gale` is that night's.
-pub fn work(dawn: Inn, gale: Side?) -> Shift {
+pub fn do_jobs(dawn: Inn, gale: Side?) -> Shift {
   // Each job is either finished or still waiting, and those that wait keep their order.
   claim every job in result.finished { dawn.lists.has(job) }
   claim result.after.lists.waiting == without(dawn.lists.waiting, result.finished)
@@ -81,7 +81,7 @@ pub fn work(dawn: Inn, gale: Side?) -> Shift {
   // No slates are laid in the teeth of the gale, or on a rafter that sags.
   claim every job in result.finished { is_workable(job, gale, result.after) }
 
-  // The work costs nothing more, and loses no water. An old timber's can only count as dried.
+  // The jobs cost nothing more, and lose no water. An old timber's can only count as dried.
   claim result.after == Inn {
     ..dawn,
     roof: result.after.roof,
@@ -133,7 +133,7 @@ fn delays_in(list: [Booked], gale: Side?, inn: Inn) -> List<Delay> {
 // heads his list is no hindrance.
 pub fn foreseen_for(job: Job, today: Inn) -> List<Hindrance> {
   gale = today.weather().gale
-  hindrances_to(job, gale, work(today, gale).after)
+  hindrances_to(job, gale, do_jobs(today, gale).after)
 }
 
 fn finish(job: Job, edit inn: Inn) {

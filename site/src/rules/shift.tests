@@ -11,13 +11,13 @@ fn with_booked(waiting: [Job]) -> Inn {
 fn still_waiting(shift: Shift) -> List<Job> { shift.after.lists.waiting.map(it => it.job) }
 
 test "with nothing booked, nothing changes" {
-  expect work(inn.inherit(1), :west)
+  expect do_jobs(inn.inherit(1), :west)
     == Shift { finished: [], passed_over: [], after: inn.inherit(1) }
 }
 
 test "each man finishes just his first job" {
   dawn = with_booked([:slates(:west_1), :slates(:east_1), :wing(:west_wing), :timber(:west_knee)])
-  shift = work(dawn, none)
+  shift = do_jobs(dawn, none)
   expect shift.finished == [:wing(:west_wing), :slates(:west_1)] and shift.passed_over.is_empty()
   expect still_waiting(shift) == [:slates(:east_1), :timber(:west_knee)]
   expect shift.after.rooms().size == 14 and shift.after.woodwork == dawn.woodwork
@@ -28,7 +28,7 @@ test "a gale keeps the slater off its side and that side's wing, but doesn't sto
   waiting: List<Job> = [
     :slates(:west_wing_1), :slates(:west_1), :slates(:east_1), :slates(:west_5), :timber(:west_1),
   ]
-  shift = work(with_booked(waiting), :west)
+  shift = do_jobs(with_booked(waiting), :west)
   expect shift.finished == [:timber(:west_1), :slates(:east_1)]
   expect shift.passed_over == waiting[..2].map(job => Delay { job, hindrances: [:gale(:west)] })
   expect still_waiting(shift) == [:slates(:west_wing_1), :slates(:west_1), :slates(:west_5)]
@@ -41,10 +41,10 @@ test "all the slates that are named for a side face its gale" {
 test "slates wait on a sagging rafter until the carpenter has replaced it" {
   var dawn = with_booked([:timber(:prop), :timber(:west_1), :slates(:west_1)])
   dawn.woodwork = Woodwork([(:west_1, 60), (:prop, 60)])
-  expect work(dawn, :west).passed_over[0].hindrances == [:gale(:west), :sagging_rafter]
-  first = work(dawn, none)
+  expect do_jobs(dawn, :west).passed_over[0].hindrances == [:gale(:west), :sagging_rafter]
+  first = do_jobs(dawn, none)
   expect first.passed_over == [Delay { job: :slates(:west_1), hindrances: [:sagging_rafter] }]
-  expect work(first.after, none).finished == [:timber(:west_1), :slates(:west_1)]
+  expect do_jobs(first.after, none).finished == [:timber(:west_1), :slates(:west_1)]
 }
 
 test "a patch goes with the old slates, and the old timber's water counts as dried" {
@@ -52,7 +52,7 @@ test "a patch goes with the old slates, and the old timber's water counts as dri
   var dawn = night.pass(booked, booked.weather().at_its_worst()).after
   dawn.roof.patch(:east_1)
   expect (dawn.water.in_timber(:west_knee), dawn.water.dried) == (8, 0)
-  after = work(dawn, none).after
+  after = do_jobs(dawn, none).after
   expect (after.water.in_timber(:west_knee), after.water.dried) == (0, 8)
   expect after.woodwork.rot_in(:west_knee) == 0 and not after.roof.is_patched(:east_1)
 }

@@ -1,11 +1,11 @@
 // What the inn is worth at the end, which is the player's score.
 import ./inn { Inn }
+import ./orders { Order }
 import ./rot
-import ./works { Work }
 
-pub data Valuation { cash: Int, rooms: Int, good_name: Int, paid_work: Int, repairs: Int }
+pub data Valuation { cash: Int, rooms: Int, good_name: Int, waiting_jobs: Int, repairs: Int }
 
-pub fn Valuation.total(self) -> Int { @cash + @rooms + @good_name + @paid_work - @repairs }
+pub fn Valuation.total(self) -> Int { @cash + @rooms + @good_name + @waiting_jobs - @repairs }
 
 // A buyer takes off twice the price of each repair, so it never pays to leave one for them.
 pub fn of(inn: Inn) -> Valuation {
@@ -15,9 +15,9 @@ pub fn of(inn: Inn) -> Valuation {
     cash: inn.cash,
     rooms: 7 * inn.rooms().sum(room => Int(inn.rent_of(room))),
     good_name: 3 * inn.reputation,
-    paid_work: inn.lists.waiting.sum(booked => booked.paid),
+    waiting_jobs: inn.lists.waiting.sum(booked => booked.paid),
     repairs: 2
-      * (holes.sum(slate => Work.reslate(slate).price(inn)) + decay.sum(rot.price_to_replace)),
+      * (holes.sum(slate => Order.reslate(slate).price(inn)) + decay.sum(rot.price_to_replace)),
   }
 }
 

@@ -4,15 +4,15 @@ import ./frame { Part, Timber }
 import ./game { Game }
 import ./inn { Inn }
 import ./jobs { Booked, Job }
+import ./orders { Order }
 import ./roof { Slate }
 import ./samples
 import ./shift
-import ./works { Work }
 
 type Model { slater: List<Booked> = [], carpenter: List<Booked> = [] }
 
-fn Model.order(edit self, work: Work, paid: Int) {
-  match work {
+fn Model.order(edit self, order: Order, paid: Int) {
+  match order {
     :reslate(slate) => @slater.push(Booked { job: :slates(slate), paid })
     :replace(timber) => @carpenter.push(Booked { job: :timber(timber), paid })
     :build(part) => @carpenter.push(Booked { job: :wing(part), paid })
@@ -25,7 +25,7 @@ fn Model.order(edit self, work: Work, paid: Int) {
 }
 
 // Returns the jobs that are finished, and those that are passed over.
-fn Model.work(edit self, dawn: Inn, gale: Str) -> (List<Job>, List<Job>) {
+fn Model.do_jobs(edit self, dawn: Inn, gale: Str) -> (List<Job>, List<Job>) {
   var finished = List<Job>(), passed_over = List<Job>()
   if not @carpenter.is_empty() { finished.push(@carpenter.remove(0).job) }
   for at in 0..@slater.size {
@@ -42,10 +42,10 @@ fn Model.work(edit self, dawn: Inn, gale: Str) -> (List<Job>, List<Job>) {
   (finished, passed_over)
 }
 
-fn likely_orders(today: Inn) -> List<Work> {
-  today.slates().flat_map(it => [Work.reslate(it), :replace(it.rafter), :patch(it)])
-    + today.timbers().map(it => Work.replace(it))
-    + today.lists.waiting.map(it => Work.do_next(it.job))
+fn likely_orders(today: Inn) -> List<Order> {
+  today.slates().flat_map(it => [Order.reslate(it), :replace(it.rafter), :patch(it)])
+    + today.timbers().map(it => Order.replace(it))
+    + today.lists.waiting.map(it => Order.do_next(it.job))
     + [:build(:west_wing), :build(:east_wing), :inspect]
 }
 
@@ -66,7 +66,7 @@ fn expect_only_these_mended(finished: [Job], dusk: Inn, after: Inn) {
   }
 }
 
-test "the lists and the work match the model, and the desk's delays all come true" {
+test "the lists and the finished jobs match the model, and the desk's delays all come true" {
   set_time_limit(120s)
   var delays = 0, idle_slaters = 0
   for seed in 0..100 {
@@ -76,8 +76,8 @@ test "the lists and the work match the model, and the desk's delays all come tru
       today = played.inn
       for _ in 0..rng.below(12) {
         (orders, cash) = (likely_orders(played.inn), played.inn.cash)
-        work = orders[rng.below(orders.size)]
-        if played.play(:order(work)) { model.order(work, cash - played.inn.cash) }
+        order = orders[rng.below(orders.size)]
+        if played.play(:order(order)) { model.order(order, cash - played.inn.cash) }
       }
 
       dusk = played.inn
@@ -87,7 +87,7 @@ test "the lists and the work match the model, and the desk's delays all come tru
       expect played.play(:open_doors)
       (some(night), some(worked)) =
         (played.last_night, played.last_shift) else panic("it was played")
-      (finished, passed_over) = model.work(night.after, night.weather.gale?.name else "calm")
+      (finished, passed_over) = model.do_jobs(night.after, night.weather.gale?.name else "calm")
       expect worked.finished == finished and worked.passed_over.map(it => it.job) == passed_over
       expect_only_these_mended(finished, dusk, played.inn)
       expect finished.all(job => shift.foreseen_for(job, dusk).is_empty())

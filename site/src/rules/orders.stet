@@ -1,4 +1,5 @@
 // All that an innkeeper can order between storms, with its price and the reasons to refuse it.
+// Three of these orders only book a job, which the men finish later. The rest take effect at once.
 import ./frame { Part, Spot, Timber }
 import ./inn { Inn, most_porters, survey_seasons }
 import ./jobs { Booked, Job }
@@ -6,7 +7,7 @@ import ./roof { Condition, Slate, patch_seasons }
 import ./rooms { Room }
 import ./rot
 
-pub type Work =
+pub type Order =
   | place_bucket(Spot)
   | lift_bucket(Spot)
   | hire_porter
@@ -34,8 +35,8 @@ pub table Refusal | reason: Str {
   not_surveyed    | "The carpenter won't cut on a guess. Have the roof inspected first."
 }
 
-// The job that this books, or none if it works at once.
-pub fn Work.job(self) -> Job? {
+// The job that this books, or none if it takes effect at once.
+pub fn Order.job(self) -> Job? {
   match self {
     :reslate(slate) => :slates(slate)
     :replace(timber) => :timber(timber)
@@ -53,7 +54,7 @@ fn price_to_reslate(condition: Condition, year: Int) -> Int {
   15 + 10 * Int(condition.hole) + 4 * year
 }
 
-pub fn Work.price(self, inn: Inn) -> Int {
+pub fn Order.price(self, inn: Inn) -> Int {
   match self {
     :place_bucket(_) => price_of_bucket(inn)
     :lift_bucket(_) | :hire_porter | :dismiss_porter | :shut(_) | :reopen(_) | :do_next(_) => 0
@@ -66,7 +67,7 @@ pub fn Work.price(self, inn: Inn) -> Int {
   }
 }
 
-pub fn Work.refusal(self, inn: Inn) -> Refusal? {
+pub fn Order.refusal(self, inn: Inn) -> Refusal? {
   if inn.ending() is not none { return :game_over }
   if not inn.parts.has(@part()) { return :not_built }
   if @job() is some(job) and inn.lists.has(job) { return :booked }
@@ -84,7 +85,7 @@ pub fn Work.refusal(self, inn: Inn) -> Refusal? {
 }
 
 // The part of the inn that has to be standing first.
-fn Work.part(self) -> Part {
+fn Order.part(self) -> Part {
   match self {
     :place_bucket(spot) | :lift_bucket(spot) => frame.part_at(spot)
     :patch(slate) | :reslate(slate) => slate.rafter.part
@@ -94,7 +95,7 @@ fn Work.part(self) -> Part {
   }
 }
 
-fn Work.is_needless(self, inn: Inn) -> Bool {
+fn Order.is_needless(self, inn: Inn) -> Bool {
   match self {
     :place_bucket(spot) => inn.buckets.has(spot)
     :lift_bucket(spot) => not inn.buckets.has(spot)
@@ -113,8 +114,8 @@ fn Work.is_needless(self, inn: Inn) -> Bool {
   }
 }
 
-// What the innkeeper expects to find afterward.
-pub spec fn Work.is_done(self, before: Inn, after: Inn) -> Bool {
+// What the innkeeper expects to find afterward. For a job, that's only its place on a list.
+pub spec fn Order.has_taken_effect(self, before: Inn, after: Inn) -> Bool {
   match self {
     :place_bucket(spot) => after.buckets.has(spot)
     :lift_bucket(spot) => not after.buckets.has(spot) and after.spare_buckets > before.spare_buckets
@@ -132,16 +133,16 @@ pub spec fn Work.is_done(self, before: Inn, after: Inn) -> Bool {
   }
 }
 
-pub fn Work.carry_out(self, edit inn: Inn) {
-  // Any work that the desk offers is done, at the price that it shows.
+pub fn Order.carry_out(self, edit inn: Inn) {
+  // Any order that the desk offers is carried out, at the price that it shows.
   claim fails == (@refusal(old inn) is not none)
-  claim if succeeds { @is_done(old inn, inn) }
+  claim if succeeds { @has_taken_effect(old inn, inn) }
   claim if fails { identical(inn, old inn) } else { inn.cash == old inn.cash - @price(old inn) }
 
-  // The inn lives on its own receipts: no work brings money in, and none is done on credit.
+  // The inn lives on its own receipts: no order brings money in, and none is given on credit.
   claim min(0, old inn.cash) <= inn.cash <= old inn.cash
 
-  // No work takes water off the account, or empties a bucket.
+  // No order takes water off the account, or empties a bucket.
   claim inn.water.entered == old inn.water.entered and inn.water.carries_on_from(old inn.water)
   claim every spot: Spot { inn.water.in_bucket(spot) == old inn.water.in_bucket(spot) }
 
@@ -163,7 +164,7 @@ pub fn Work.carry_out(self, edit inn: Inn) {
     inn.lists == old inn.lists
   }
 
-  // No work moves a bucket, or shuts or opens a room, but the one that it names.
+  // No order moves a bucket, or shuts or opens a room, but the one that it names.
   claim every spot: Spot {
     self == :place_bucket(spot)
       or self == :lift_bucket(spot)
