@@ -34,9 +34,9 @@ pub live takes_orders = @phase == :planning and not @is_over
 pub live can_undo = @phase == :planning and @game.diary_undone() is not none
 pub live forecast = night.forecast(@game.inn)
 
-pub live scene: Scene = match (@phase, @game.last_night) {
-  (:storm(hour), some(last)) => at_hour(last, hour)
-  (:morning, some(last)) => at_dawn(last)
+pub live scene: Scene = match (@phase, @game.last_season) {
+  (:storm(hour), some(last)) => at_hour(last.night, hour)
+  (:morning, some(last)) => at_dawn(last.night)
   else => if @is_over { at_the_end(@game.inn) } else { by_day(@game.inn, @forecast) }
 }
 

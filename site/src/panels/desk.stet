@@ -45,12 +45,9 @@ view Onward(label: Text) {
 view Papers() {
   game = session.game
 
-  match (session.phase, game.last_night, game.inn.ending()) {
-    (:storm(hour), some(night), _) => <NightWatch night={night} hour={hour}/>
-    (:morning, some(night), _) if game.last_shift is some(shift) => <Morning
-      night={night}
-      shift={shift}
-    />
+  match (session.phase, game.last_season, game.inn.ending()) {
+    (:storm(hour), some(last), _) => <NightWatch night={last.night} hour={hour}/>
+    (:morning, some(last), _) => <Morning night={last.night} shift={last.shift}/>
     (_, _, some(ending)) => <Verdict game={game} ending={ending}/>
     else => <Plans inn={game.inn}/>
   }

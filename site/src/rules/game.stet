@@ -38,18 +38,20 @@ pub fn Diary.was_played_by_other_rules(self) -> Bool {
 // A season's accounts, what was spent on orders before its storm, and the cash after it.
 pub data Entry { accounts: Accounts, spent: Int, cash: Int }
 
+// A season's night, and the men's shift that followed it.
+pub data PlayedSeason { night: Night, shift: Shift }
+
 // `moves` has only those that were really done.
 pub data Game {
   inn: Inn,
   moves: List<Move> = [],
   books: List<Entry> = [],
-  last_night: Night? = none,
-  last_shift: Shift? = none,
+  last_season: PlayedSeason? = none,
   spent: Int = 0,
 }
 
 spec fn Game.has_just_finished(self, job: Job) -> Bool {
-  @last_shift is some(worked) and worked.finished.has(job)
+  @last_season is some(last) and last.shift.finished.has(job)
 }
 
 // Whether the thing that this job would see to is any better than it was.
@@ -70,20 +72,19 @@ pub fn Game.play(edit self, move: Move) -> Bool {
   // it leaves. The game goes on from there.
   claim if move == :open_doors { result == (old @inn.ending() is none) }
   claim if move == :open_doors and result {
-    @last_night is some(passed)
-      and passed == night.pass(old @inn, old @inn.weather())
-      and @last_shift is some(worked)
-      and worked == shift.do_jobs(passed.after, passed.weather.gale)
-      and @inn == worked.after
+    @last_season is some(last)
+      and last.night == night.pass(old @inn, old @inn.weather())
+      and last.shift == shift.do_jobs(last.night.after, last.night.weather.gale)
+      and @inn == last.shift.after
   }
 
   // Each night adds one line to the books, whose refunds are the sum of those on its receipts. No
   // line changes once it's written.
   claim if move == :open_doors and result {
-    @last_night is some(passed)
+    @last_season is some(last)
       and @books.last() is some(line)
       and @books == old @books + [line]
-      and line.accounts.refunds == passed.receipts.sum(receipt => receipt.refund)
+      and line.accounts.refunds == last.night.receipts.sum(receipt => receipt.refund)
   }
 
   claim if move != :open_doors { @books == old @books }
@@ -128,8 +129,7 @@ pub fn Game.play(edit self, move: Move) -> Bool {
       @inn = worked.after
       @books.push(Entry { accounts: passed.accounts, spent: @spent, cash: @inn.cash })
       @spent = 0
-      @last_night = passed
-      @last_shift = worked
+      @last_season = PlayedSeason { night: passed, shift: worked }
     }
   }
 

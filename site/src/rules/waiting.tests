@@ -85,10 +85,11 @@ test "the lists and the finished jobs match the model, and the desk's delays all
       expect_only_these_mended([], today, dusk)
 
       expect played.play(:open_doors)
-      (some(night), some(worked)) =
-        (played.last_night, played.last_shift) else panic("it was played")
-      (finished, passed_over) = model.do_jobs(night.after, night.weather.gale?.name else "calm")
-      expect worked.finished == finished and worked.passed_over.map(it => it.job) == passed_over
+      last = played.last_season else panic("it was played")
+      (finished, passed_over) =
+        model.do_jobs(last.night.after, last.night.weather.gale?.name else "calm")
+      expect last.shift.finished == finished
+      expect last.shift.passed_over.map(it => it.job) == passed_over
       expect_only_these_mended(finished, dusk, played.inn)
       expect finished.all(job => shift.foreseen_for(job, dusk).is_empty())
       delays += passed_over.size
