@@ -22,13 +22,11 @@ pub fn of_the_roof(night: Night) -> List<Text> {
   breached = night.breached_slates()
   var news = List<Text>()
   for slate in before.slates() {
-    condition = after.roof.condition(slate)
-    if condition.hole > before.roof.condition(slate).hole {
-      news.push("{slate.label} have {condition.name}.")
-    }
-
-    if breached.has(slate) {
-      news.push("{slate.label} worked loose and let in a patch's water.")
+    match night.wind_damage(slate) {
+      some(:holed | :widened) => news.push("{slate.label} have {night.roof.condition(slate).name}.")
+      some(:loosened) if breached.has(slate) =>
+        news.push("{slate.label} worked loose and let in a patch's water.")
+      else => {}
     }
 
     if before.roof.is_patched(slate) and not after.roof.is_patched(slate) {

@@ -7,7 +7,8 @@ import ./roof { Roof, Slate }
 import ./rooms { Room }
 import ./storm { Storm }
 import ./water { Water }
-import ./weather { Side, Turn, Weather }
+import ./weather { Weather }
+import ./wind { Damage }
 
 // A season's line in the books.
 pub data Accounts { rent: Int, refunds: Int, wages: Int, upkeep: Int }
@@ -43,6 +44,14 @@ pub fn Night.ruined_rooms(self) -> List<Room> {
   Room.all.filter(room => @before.furnished.has(room) and not @after.furnished.has(room))
 }
 
+pub fn Night.wind_damage(self, slate: Slate) -> Damage? {
+  wind.damage_to(slate, @before.roof, @roof)
+}
+
+pub fn Night.holed_slates(self) -> List<Slate> {
+  Slate.all.filter(slate => @wind_damage(slate) == :holed)
+}
+
 // The slates that were tight by day, and that the wind had loosened before the rain.
 pub fn Night.loosened_slates(self) -> List<Slate> {
   claim every slate: Slate {
@@ -50,9 +59,7 @@ pub fn Night.loosened_slates(self) -> List<Slate> {
       == (@before.roof.condition(slate) == :tight and @roof.condition(slate) != :tight)
   }
 
-  Slate.all.filter(
-    slate => @before.roof.condition(slate) == :tight and @roof.condition(slate) != :tight
-  )
+  Slate.all.filter(slate => @wind_damage(slate) == :loosened)
 }
 
 // Those of them that water then got in at.
@@ -73,7 +80,7 @@ pub fn pass(before: Inn, weather: Weather) -> Night {
 
   // The rain falls on the inn's own roof.
   claim result.roof.is_worn_from(before.roof)
-  claim result.roof == weathered_roof(before, weather.gale)
+  claim result.roof == wind.weathered_roof(before, weather.gale)
 
   // Each of that roof's leaks runs from the rafter where it gets in, by the timbers as they stand.
   claim result.storm.streams.map(stream => stream.leak) == result.roof.leaks()
@@ -98,8 +105,10 @@ pub fn pass(before: Inn, weather: Weather) -> Night {
 
   // Each room gets just what the model in levels.stet gives it.
   spec dusk = water_at_dusk(before)
-  spec courses =
-    storm.streams_of(weathered_roof(before, weather.gale).leaks(), before.woodwork.all_sagging())
+  spec courses = storm.streams_of(
+    wind.weathered_roof(before, weather.gale).leaks(),
+    before.woodwork.all_sagging(),
+  )
   claim result.after.water.levels().rooms
     == dusk.levels()
       .after_hours(courses, weather.hourly, before.buckets, result.storm.rounds()).rooms
@@ -164,7 +173,7 @@ pub fn pass(before: Inn, weather: Weather) -> Night {
   claim result.after.turn == before.turn + 1
   claim result.after.woodwork == before.woodwork.after_season(result.after.water)
 
-  roof = weathered_roof(before, weather.gale)
+  roof = wind.weathered_roof(before, weather.gale)
   var after = before
   after.water = water_at_dusk(before)
   streams = storm.streams_of(roof.leaks(), before.woodwork.all_sagging())
@@ -218,7 +227,8 @@ pub proof fn survey_keeps_its_promises(inn: Inn, feared: Night, real: Night) {
   claim real.accounts.refunds <= feared.accounts.refunds
 
   (weather, dusk) = (inn.weather(), water_at_dusk(inn))
-  streams = storm.streams_of(weathered_roof(inn, weather.gale).leaks(), inn.woodwork.all_sagging())
+  streams =
+    storm.streams_of(wind.weathered_roof(inn, weather.gale).leaks(), inn.woodwork.all_sagging())
   prove real.storm.rounds() == feared.storm.rounds()
   levels.less_rain_is_no_wetter(
     dusk.levels(),
@@ -280,33 +290,6 @@ fn water_at_dusk(inn: Inn) -> Water {
   var water = inn.water
   water.dry(inn.season().drying)
   water
-}
-
-// Slates wear faster when they face a gale, and when the rafter under them is rotting. The gales
-// get worse over the years.
-fn weathered_roof(inn: Inn, gale: Side?) -> Roof {
-  claim result.is_worn_from(inn.roof)
-
-  // No tight slates crack in a single night.
-  claim every slate: Slate {
-    if inn.roof.condition(slate) == :tight { result.condition(slate).hole == 0 }
-  }
-
-  var roof = inn.roof
-  slates = inn.slates()
-  prove slates.all_distinct(it => it)
-  for done, slate in slates {
-    // The last gales and a rotten rafter come to 19 points between them.
-    invariant every other: Slate {
-      roof.wear_of(other)
-        <= inn.roof.wear_of(other) + if slates[..done].has(other) { 19 } else { 0 }
-    }
-
-    from_wind = if gale == slate.side() { 4 + inn.turn / 4 } else { 0 }
-    roof.batter(slate, u8(1 + from_wind + inn.woodwork.rot_in(slate.rafter) / 25))
-  }
-
-  roof
 }
 
 fn settle(bookings: [Booking], water: Water) -> List<Receipt> {

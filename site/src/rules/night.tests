@@ -1,6 +1,7 @@
 import ./roof { Wear }
 import ./rot { Rot, Woodwork }
 import ./samples
+import ./weather { Side }
 
 fn steady(gale: Side? = none) -> Weather { Weather { rain: :steady, gale, hourly: [4, 4, 4] } }
 

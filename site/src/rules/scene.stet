@@ -48,8 +48,7 @@ pub fn by_day(inn: Inn, forecast: Night?) -> Scene {
   feared = forecast else return scene
   scene.streams = feared.storm.streams
   scene.diversions = diversions_on(feared.roof)
-  scene.failing = inn.slates()
-    .filter(slate => inn.roof.condition(slate).hole == 0 and feared.roof.condition(slate).hole > 0)
+  scene.failing = feared.holed_slates()
   scene.loosening = feared.loosened_slates()
   scene.measured = inn.slates().filter(slate => inn.roof.condition(slate) == :worn)
   for edit shown in scene.rooms { shown.is_at_risk = feared.wet_rooms().has(shown.room) }
