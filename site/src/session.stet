@@ -2,11 +2,11 @@
 import ./rules/frame { Part, Spot, Timber }
 import ./rules/game { Diary, Entry, Game, Move }
 import ./rules/inn { Inn }
-import ./rules/night
 import ./rules/orders { Order }
 import ./rules/roof { Slate }
 import ./rules/rooms { Room }
 import ./rules/scene { Scene, at_dawn, at_hour, at_the_end, by_day }
+import ./rules/survey
 import ./rules/weather
 import ./saves
 
@@ -32,7 +32,7 @@ pub live lapsed_moves = @save.diary.moves.size - @game.moves.size
 pub live is_over = @game.inn.ending() is not none
 pub live takes_orders = @phase == :planning and not @is_over
 pub live can_undo = @phase == :planning and @game.diary_undone() is not none
-pub live forecast = night.forecast(@game.inn)
+pub live forecast = survey.forecast(@game.inn)
 
 pub live scene: Scene = match (@phase, @game.last_season) {
   (:storm(hour), some(last)) => at_hour(last.night, hour)

@@ -4,6 +4,7 @@ import ../rules/night { Night }
 import ../rules/players
 import ../rules/roof { Leak }
 import ../rules/rooms
+import ../rules/survey
 import ../visit
 import ./paths { Corner, corners_of }
 import ../rules/weather
@@ -110,7 +111,7 @@ test "the page draws those paths and no others, by day, in the night and at dawn
     ".beam .wood",
     inn.timbers().map(it => "M{it.top.x} {it.top.y}L{it.foot.x} {it.foot.y}"),
   )
-  feared = night.forecast(inn) else panic("the bodger keeps a survey")
+  feared = survey.forecast(inn) else panic("the bodger keeps a survey")
   expect_water(tab, feared, feared.storm.streams)
 
   real = night.pass(inn, inn.weather())

@@ -2,7 +2,6 @@
 import ./frame { Spot, Timber }
 import ./guests { Booking, Receipt }
 import ./inn { Inn }
-import ./levels
 import ./roof { Roof, Slate }
 import ./rooms { Room }
 import ./storm { Storm }
@@ -71,6 +70,24 @@ pub fn Night.breached_slates(self) -> List<Slate> {
   }
 
   @loosened_slates().filter(slate => @storm.streams.any(stream => stream.leak.entry == slate))
+}
+
+// The morning names just the slates that were tight by day and let in a patch's water.
+pub proof fn breaches_are_named(inn: Inn, weather: Weather, real: Night) {
+  require inn.ending() is none and pass(inn, weather) == real
+
+  claim every slate: Slate {
+    real.breached_slates().has(slate)
+      == (inn.roof.condition(slate) == :tight and any stream in real.storm.streams {
+        stream.leak.entry == slate and inn.roof.is_patched(stream.leak.hole)
+      })
+  }
+
+  // Water only gets in at slates with no hole if a patch has sent it there.
+  prove every stream in real.storm.streams {
+    real.roof.entry_for(stream.leak.hole) == stream.leak.entry
+      and real.roof.wear_of(stream.leak.hole) >= roof.cracking_wear
+  }
 }
 
 pub fn pass(before: Inn, weather: Weather) -> Night {
@@ -193,92 +210,7 @@ pub fn pass(before: Inn, weather: Weather) -> Night {
   Night { weather, storm: blown, receipts, accounts, before, roof, after }
 }
 
-// What a surveyor expects: the coming night, if it rains its hardest throughout.
-pub fn forecast(inn: Inn) -> Night? {
-  claim (result is not none) == (inn.survey_left > 0 and inn.ending() is none)
-
-  // It fears no harder rain than could really fall.
-  claim if result is some(feared) {
-    every pints in feared.weather.hourly { pints == inn.weather().rain.peak }
-  }
-
-  if inn.is_surveyed() and inn.ending() is none {
-    pass(inn, inn.weather().at_its_worst())
-  } else {
-    none
-  }
-}
-
-// The night is never worse than its forecast, whatever state the inn is in.
-pub proof fn survey_keeps_its_promises(inn: Inn, feared: Night, real: Night) {
-  require forecast(inn) == feared and pass(inn, inn.weather()) == real
-
-  // A room that isn't marked "At risk" stays dry.
-  claim every room: Room {
-    feared.wet_rooms().has(room) or real.after.water.in_room(room) == 0
-  }
-
-  // "Every guest will stay dry", or else "Guests may get wet in" these rooms alone.
-  claim every receipt in real.receipts {
-    feared.refunded_rooms().has(receipt.booking.room) or receipt.pints == 0
-  }
-
-  // "For up to £N in refunds".
-  claim real.accounts.refunds <= feared.accounts.refunds
-
-  (weather, dusk) = (inn.weather(), water_at_dusk(inn))
-  streams =
-    storm.streams_of(wind.weathered_roof(inn, weather.gale).leaks(), inn.woodwork.all_sagging())
-  prove real.storm.rounds() == feared.storm.rounds()
-  levels.less_rain_is_no_wetter(
-    dusk.levels(),
-    streams,
-    weather.hourly,
-    weather.at_its_worst().hourly,
-    inn.buckets,
-    real.storm.rounds(),
-  )
-  prove every room: Room {
-    real.after.water.in_room(room) <= feared.after.water.in_room(room)
-  }
-
-  prove real.receipts.size == feared.receipts.size
-  prove every i in 0..real.receipts.size { real.receipts[i].booking == feared.receipts[i].booking }
-  prove every i in 0..real.receipts.size { real.receipts[i].refund <= feared.receipts[i].refund }
-
-  // No guest gets more back than was feared, so nor do they all together.
-  refunds_keep_order(real.receipts, feared.receipts)
-}
-
-// The morning names just the slates that were tight by day and let in a patch's water.
-pub proof fn breaches_are_named(inn: Inn, weather: Weather, real: Night) {
-  require inn.ending() is none and pass(inn, weather) == real
-
-  claim every slate: Slate {
-    real.breached_slates().has(slate)
-      == (inn.roof.condition(slate) == :tight and any stream in real.storm.streams {
-        stream.leak.entry == slate and inn.roof.is_patched(stream.leak.hole)
-      })
-  }
-
-  // Water only gets in at slates with no hole if a patch has sent it there.
-  prove every stream in real.storm.streams {
-    real.roof.entry_for(stream.leak.hole) == stream.leak.entry
-      and real.roof.wear_of(stream.leak.hole) >= roof.cracking_wear
-  }
-}
-
-proof fn refunds_keep_order(less: [Receipt], more: [Receipt]) {
-  require less.size == more.size and every i in 0..less.size { less[i].refund <= more[i].refund }
-
-  claim less.sum(receipt => receipt.refund) <= more.sum(receipt => receipt.refund)
-
-  if less.size > 0 {
-    refunds_keep_order(less[..less.size - 1], more[..more.size - 1])
-  }
-}
-
-fn water_at_dusk(inn: Inn) -> Water {
+pub fn water_at_dusk(inn: Inn) -> Water {
   claim every room: Room { result.in_room(room) == 0 }
   claim every spot: Spot { result.in_bucket(spot) == inn.water.in_bucket(spot) }
   claim every timber: Timber {

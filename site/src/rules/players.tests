@@ -5,6 +5,7 @@ import ./inn
 import ./night
 import ./orders { Order }
 import ./roof { Slate }
+import ./survey
 
 // Each does all that the one before does, and more.
 pub type Habit = idler | bucketeer | mender | builder
@@ -50,7 +51,7 @@ pub fn bodged_games() -> List<Diary> { [build_then_bodge(19, 38), build_then_bod
 
 // If a change to the rules fails this, choose other seeds above.
 test "the bodged games have leaking wings, sags, and water and patches that reach the gutter" {
-  nights = bodged_games().filter_map(diary => night.forecast(diary.replay().inn))
+  nights = bodged_games().filter_map(diary => survey.forecast(diary.replay().inn))
   streams = nights.flat_map(it => it.storm.streams)
   for part in Part.all { expect streams.any(it => it.leak.entry.rafter.part == part) }
   expect streams.any(it => it.route.outlet == :gutter)
@@ -125,7 +126,7 @@ fn Player.tar_with_care(edit self) {
   for leak in @game.inn.roof.leaks() {
     var tarred = copy @game.inn
     tarred.roof.patch(leak.hole)
-    (some(before), some(after)) = (night.forecast(@game.inn), night.forecast(tarred)) else return
+    (some(before), some(after)) = (survey.forecast(@game.inn), survey.forecast(tarred)) else return
     if after.accounts.refunds < before.accounts.refunds or after.roof.entry_for(leak.hole) is none {
       @order(:patch(leak.hole))
     }

@@ -55,25 +55,6 @@ pub fn by_day(inn: Inn, forecast: Night?) -> Scene {
   scene
 }
 
-// A survey foretells the wind exactly, whatever state the inn is in.
-pub proof fn loose_slates_are_foretold(inn: Inn, real: Night) {
-  require inn.is_surveyed() and inn.ending() is none and night.pass(inn, inn.weather()) == real
-
-  spec warned = by_day(inn, night.forecast(inn)).loosening
-  claim every slate: Slate {
-    warned.has(slate)
-      == (inn.roof.condition(slate) == :tight and real.roof.condition(slate) != :tight)
-  }
-
-  // No water gets in at tight slates that gave no warning.
-  claim every stream in real.storm.streams {
-    inn.roof.condition(stream.leak.entry) != :tight or warned.has(stream.leak.entry)
-  }
-
-  // The forecast has harder rain, but the same wind.
-  prove night.forecast(inn) is some(feared) and feared.before == inn and feared.roof == real.roof
-}
-
 pub fn at_hour(night: Night, hour: Int) -> Scene {
   now = night.storm.hours[hour]
   inn = Inn { ..night.before, roof: night.roof, water: now.water }

@@ -1,9 +1,10 @@
 import ./rot { Woodwork }
 import ./samples
+import ./survey
 
 fn surveyed(roof: Roof) -> Scene {
   today = Inn { seed: 1, roof, woodwork: Woodwork([]) }
-  by_day(today, night.forecast(today))
+  by_day(today, survey.forecast(today))
 }
 
 test "the surveyor chalks the slates that will crack tonight" {
@@ -19,7 +20,7 @@ test "a patch's water is drawn to where it gets in, even if those slates only lo
 
 test "a bucket can be set under every drip" (rotting: List<(frame.Timber, rot.Rot)>) {
   today = Inn { ..inn.inherit(1), woodwork: Woodwork(rotting) }
-  scene = by_day(today, night.forecast(today))
+  scene = by_day(today, survey.forecast(today))
   for stream in scene.streams {
     if stream.route.outlet is :drip(spot) { expect scene.bucket_spots().has(spot) }
   }
@@ -27,7 +28,7 @@ test "a bucket can be set under every drip" (rotting: List<(frame.Timber, rot.Ro
 
 test "by day, a survey shows the very routes that the night then shows" (seed: Int) {
   today = samples.inn_from(seed)
-  planned = by_day(today, night.forecast(today))
+  planned = by_day(today, survey.forecast(today))
   passed = night.pass(today, today.weather())
   for shown in List.filled_by(8, hour => at_hour(passed, hour)) + [at_dawn(passed)] {
     expect shown.streams.map(it => (it.leak, it.route))
