@@ -3,7 +3,7 @@ import icons { Icon }
 import ../rules/frame { Part, Spot, Timber }
 import ../rules/guests { refund_per_pint, soaking_pints }
 import ../rules/inn { Inn, furnished_premium, wing_upkeep }
-import ../rules/roof { Condition, Slate, cracking_wear, patch_seasons }
+import ../rules/roof { Slate, cracking_wear, patch_seasons }
 import ../rules/rooms { Room }
 import ../rules/rot { Rot }
 import ../rules/scene { Scene }
@@ -22,7 +22,7 @@ pub view CloserLook(thing: Thing, inn: Inn) {
       </button>
     </div>
     match thing {
-      :slates(slate) => <AtSlates slate={slate} inn={inn}/>
+      :slates(slate) => <AtSlates slate={slate}/>
       :timber(timber) => <AtTimber timber={timber} inn={inn}/>
       :room(room) => <AtRoom room={room} inn={inn}/>
       :spot(spot) => <AtSpot spot={spot} inn={inn}/>
@@ -41,40 +41,42 @@ fn title_of(thing: Thing) -> Text {
   }
 }
 
-table condition_report(condition: Condition) -> Str {
-  :tight   => "Tight. They shed the rain, and any that a patch sends down."
-  :worn    => "Worn. They keep out the rain, but not water from a patch above."
-  :cracked => "Cracked, with a gap that lets in a trickle."
-  :broken  => "Broken, with a hole twice the size of a crack."
-  :gone    => "Gone, leaving a hole three times the size of a crack."
-}
+// All that picked slates can say.
+view SlateReport(slate: Slate, scene: Scene) {
+  (roof, is_surveyed) = (scene.inn.roof, scene.inn.is_surveyed())
 
-// The wind comes before the rain, so only a survey can promise that tight slates will hold.
-fn slate_report(slate: Slate, scene: Scene) -> Text {
-  condition = scene.inn.roof.condition(slate)
-  if condition == :tight and not scene.inn.is_surveyed() {
-    "Tight. They shed the rain. They shed a patch's water too, "
-      + "until the wind loosens them, which may be before tonight's rain."
-  } else if scene.loosening.has(slate) {
-    "Tight, but the surveyor says that they'll work loose tonight. "
-      + "They'll keep out the rain, but not water from a patch above."
-  } else {
-    condition_report(condition)
-  }
-}
-
-view AtSlates(slate: Slate, inn: Inn) {
   <p>
-    {slate_report(slate, session.scene)}
-    if session.scene.failing.has(slate) {
-      <b>" The surveyor says that they'll crack tonight."</b>
-    } else if inn.is_surveyed() and inn.roof.condition(slate) == :worn {
-      " The survey finds {inn.roof.wear_of(slate)}% wear, and slates crack at {cracking_wear}%."
+    match roof.condition(slate) {
+      // The wind comes before the rain, so only a survey can promise that tight slates will hold.
+      :tight if not is_surveyed => {
+        "Tight. They shed the rain. They shed a patch's water too, "
+        "until the wind loosens them, which may be before tonight's rain."
+      }
+      :tight if scene.loosening.has(slate) => {
+        "Tight, but the surveyor says that they'll work loose tonight. "
+        "They'll keep out the rain, but not water from a patch above."
+      }
+      :tight => "Tight. They shed the rain, and any that a patch sends down."
+      :worn => {
+        "Worn. They keep out the rain, but not water from a patch above."
+        if scene.failing.has(slate) {
+          <b>" The surveyor says that they'll crack tonight."</b>
+        } else if is_surveyed {
+          " The survey finds {roof.wear_of(slate)}% wear, and slates crack at {cracking_wear}%."
+        }
+      }
+      :cracked => "Cracked, with a gap that lets in a trickle."
+      :broken => "Broken, with a hole twice the size of a crack."
+      :gone => "Gone, leaving a hole three times the size of a crack."
     }
-    if inn.roof.is_patched(slate) {
-      " The patch will hold for {inn.roof.patch_left(slate).with_noun("night", "nights")}."
+    if roof.is_patched(slate) {
+      " The patch will hold for {roof.patch_left(slate).with_noun("night", "nights")}."
     }
   </p>
+}
+
+view AtSlates(slate: Slate) {
+  <SlateReport slate={slate} scene={session.scene}/>
   <BookingButton order={:reslate(slate)} label="Lay new slates"/>
   <OrderButton
     order={:patch(slate)}
