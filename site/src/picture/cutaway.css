@@ -12,13 +12,3 @@
 
 .by-night { --zenith: #111a2e; --horizon: #2c3c56; --cloud: #26324a; --dusk: 68%; --window: #22304b }
 .by-dawn { --zenith: #86a9c6; --horizon: #fbd7a4; --cloud: #f4e2d2; --dusk: 0%; --window: #fde9c0 }
-
-/* Each drawing has an outline that takes this color. */
-.pickable { outline: none; cursor: pointer; -webkit-tap-highlight-color: transparent }
-.pickable:focus-visible { --highlight: #fff6dc }
-/* A tap leaves the hover wherever the browser moved it to, which may not be what was picked. */
-@media (hover: hover) {
-  .pickable:hover { --highlight: #fff6dc }
-}
-.pickable[aria-pressed="true"] { --highlight: #ffc53d }
-.pickable[aria-disabled="true"] { --highlight: transparent; cursor: default; opacity: 1 }

@@ -1,19 +1,16 @@
 // The whole picture, layer by layer.
-import browser
-import ../rules/frame { Part, Timber }
+import ../rules/frame { Part }
 import ../rules/orders
-import ../rules/roof { Slate }
-import ../rules/rooms { Room }
+import ../rules/rooms
 import ../rules/scene { Scene }
-import ../session { Thing }
 import ./bedroom { Bedroom }
 import ./house
 import ./landscape { Landscape }
 import ./loft { BucketSpot, Porter }
 import ./marks { Marks }
+import ./pickable { Pickable }
 import ./roofing { Beam, Slates }
 import ./trickle { Runoff, Trickle }
-import ./viewport
 
 pub view Cutaway(scene: Scene) {
   inn = scene.inn
@@ -108,47 +105,4 @@ view RoomLayer(scene: Scene) {
       <house.Plot part={part}/>
     </Pickable>
   }
-}
-
-// What's drawn at a place in the window, if that can be picked.
-pub fn thing_at(x: F64, y: F64) -> Thing? {
-  id = (try document.element_from_point(x, y)?.closest(".pickable")).id
-  things = Slate.all.map(it => Thing.slates(it))
-    + Timber.all.map(it => Thing.timber(it))
-    + Room.all.map(it => Thing.room(it))
-    + List.filled_by(frame.spot_count, it => Thing.spot(it))
-    + Part.all.map(it => Thing.plot(it))
-  things.first_where(thing => id_of(thing) == id)
-}
-
-fn id_of(thing: Thing) -> HtmlName {
-  match thing {
-    :slates(slate) => "slates-{slate.name}"
-    :timber(timber) => "timber-{timber.name}"
-    :room(room) => "room-{room.name}"
-    :spot(spot) => "spot-{spot}"
-    :plot(part) => "plot-{part.name}"
-  }
-}
-
-view Pickable(thing: Thing, label: Str, children: view(), note: Text? = none) {
-  live is_active = session.takes_orders
-
-  <g
-    id={id_of(thing)}
-    class="pickable"
-    role="button"
-    tabindex={if @is_active { 0 } else { -1 }}
-    aria-label={label}
-    aria-description={note}
-    aria-disabled={not @is_active}
-    aria-pressed={session.picked == thing}
-    data-tip={label}
-    on.focus={viewport.follow_focus(id_of(thing))}
-    on.click={session.pick(thing)}
-    on.keydown.enter.prevent={session.pick(thing)}
-    on.keydown.space.prevent={session.pick(thing)}
-  >
-    children()
-  </g>
 }
