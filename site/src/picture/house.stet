@@ -1,5 +1,6 @@
 // The walls, floors and taproom, which are only scenery.
 import ../rules/frame { Part }
+import ./layout
 
 // This turns a drawing of the west side into one of the east.
 pub const mirrored = "translate(1120 0) scale(-1 1)"
@@ -40,16 +41,12 @@ pub view Floors(parts: List<Part>) {
 
 // The outline of a wing that hasn't been built.
 pub view Plot(part: Part) {
-  is_west = part == :west_wing
-
   <path
     class="plot"
     d="M22 708V480L116 434V708Z"
-    transform={if is_west { none } else { some(mirrored) }}
+    transform={if part == :west_wing { none } else { some(mirrored) }}
   />
-  <text class="plan" x={if is_west { 69 } else { 1051 }} y="650">
-    "+ 2 rooms"
-  </text>
+  <text class="plan" x={layout.middle_of_plot(part)} y="650">"+ 2 rooms"</text>
 }
 
 pub view Scaffolding(part: Part) {

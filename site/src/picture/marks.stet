@@ -2,6 +2,7 @@
 import ../rules/jobs { Job, Trade }
 import ../rules/roof { Slate }
 import ../rules/scene { Scene }
+import ./layout
 
 pub view Marks(scene: Scene) {
   <g class="marks" aria-hidden="true">
@@ -12,7 +13,7 @@ pub view Marks(scene: Scene) {
     }
     for trade in Trade.all {
       for ahead, booked in scene.inn.lists.of(trade) {
-        (x, y) = spot_for(scene, booked.job)
+        (x, y) = point_for(scene, booked.job)
 
         <g class="mark of-{trade.name}" transform="translate({x} {y})">
           <rect x="-14" y="-14" width="28" height="28"/>
@@ -37,19 +38,18 @@ pub fn describe(scene: Scene, job: Job) -> Text? {
   if notes.is_empty() { none } else { notes.join(" ") }
 }
 
-fn spot_for(scene: Scene, job: Job) -> (Int, Int) {
+fn point_for(scene: Scene, job: Job) -> (Int, Int) {
   match job {
     :slates(slate) => out_from(slate, if scene.measured.has(slate) { 58 } else { 26 })
     // Three tenths of the way down is clear of the other marks, and of where timbers cross.
     :timber(timber) =>
       ((7 * timber.top.x + 3 * timber.foot.x) / 10, (7 * timber.top.y + 3 * timber.foot.y) / 10)
-    :wing(part) => (if part == :west_wing { 69 } else { 1051 }, 570)
+    :wing(part) => (layout.middle_of_plot(part), 570)
   }
 }
 
 // A point in the sky, square to the roof from the middle of these slates.
 fn out_from(slate: Slate, distance: Int) -> (Int, Int) {
-  (top, foot) = (slate.rafter.top, slate.rafter.foot)
-  sideways = if slate.side() == :west { -distance / 2 } else { distance / 2 }
-  ((Int(top.x) + foot.x) / 2 + sideways, (Int(top.y) + foot.y) / 2 - 17 - distance * 5 / 6)
+  (x, y) = slate.rafter.middle()
+  (x + layout.downhill(slate) * distance / 2, y - 17 - distance * 5 / 6)
 }

@@ -29,9 +29,9 @@ test "no mark covers another, even with everything booked" {
   jobs = Slate.all.map(it => Job.slates(it)) + Timber.all.map(it => Job.timber(it))
   shown = scene.by_day(inn.inherit(1), none)
   measured = each(List<Slate>(), Slate.all.filter(it => true))
-  spots = jobs.map(job => spot_for(Scene { ..shown, measured }, job))
-  for i, (x, y) in spots {
-    for (other_x, other_y) in spots[..i] {
+  points = jobs.map(job => point_for(Scene { ..shown, measured }, job))
+  for i, (x, y) in points {
+    for (other_x, other_y) in points[..i] {
       expect (x - other_x).abs() >= 28 or (y - other_y).abs() >= 28
     }
   }

@@ -2,6 +2,7 @@
 import ../rules/frame { Timber }
 import ../rules/roof { Condition, Slate }
 import ../rules/rot { Rot }
+import ./layout
 
 pub view Beam(timber: Timber, known_rot: Rot?, is_damp: Bool) {
   line = "M{timber.top.x} {timber.top.y}L{timber.foot.x} {timber.foot.y}"
@@ -34,9 +35,11 @@ pub view Beam(timber: Timber, known_rot: Rot?, is_damp: Bool) {
 }
 
 view Fungus(timber: Timber) {
+  (x, y) = timber.middle()
+
   <path
     class="fungus"
-    transform="translate({(timber.top.x + timber.foot.x) / 2} {(timber.top.y + timber.foot.y) / 2})"
+    transform="translate({x} {y})"
     d="M-15 3a8 7 0 0 1 16 0ZM0 10a7 6 0 0 1 14 0ZM0-3a6 5 0 0 1 12 0Z"
   />
 }
@@ -44,8 +47,7 @@ view Fungus(timber: Timber) {
 // Slates are drawn flat, from 0 to 70, and this shears them onto their rafter.
 fn onto_rafter(slate: Slate) -> Text {
   (top, foot) = (slate.rafter.top, slate.rafter.foot)
-  direction = if foot.x < top.x { -1 } else { 1 }
-  "matrix({direction} {F64(foot.y - top.y) / 70.0} 0 1 {top.x} {top.y})"
+  "matrix({layout.downhill(slate)} {F64(foot.y - top.y) / 70.0} 0 1 {top.x} {top.y})"
 }
 
 table tiles(condition: Condition) -> Str {

@@ -7,10 +7,6 @@ import ./layout
 // How far above its rafter the water runs while it's still outside.
 const slate_height = 28
 
-fn middle(timber: Timber) -> (Int, Int) {
-  ((Int(timber.top.x) + timber.foot.x) / 2, (Int(timber.top.y) + timber.foot.y) / 2)
-}
-
 fn height_at(timber: Timber, x: Int) -> Int {
   (top, foot) = (timber.top, timber.foot)
   top.y + (Int(foot.y) - top.y) * (x - top.x) / (Int(foot.x) - top.x)
@@ -19,7 +15,7 @@ fn height_at(timber: Timber, x: Int) -> Int {
 fn course(stream: Stream) -> Text {
   timbers = stream.route.timbers
   last = stream.route.last()
-  (x, y) = middle(timbers[0])
+  (x, y) = timbers[0].middle()
   var path = "M{x} {y - slate_height}V{y}"
   for timber in timbers[1..] { path.add("L{timber.top.x} {timber.top.y}") }
   end = match stream.route.outlet {
@@ -56,14 +52,13 @@ pub view Runoff(hole: Slate, entry: Slate?, is_running: Bool) {
 }
 
 fn runoff(hole: Slate, entry: Slate?) -> Text {
-  (x, y) = middle(hole.rafter)
-  (end_x, end_y) = if entry is some(slate) { middle(slate.rafter) } else { eaves_below(hole) }
+  (x, y) = hole.rafter.middle()
+  (end_x, end_y) = if entry is some(slate) { slate.rafter.middle() } else { eaves_below(hole) }
   "M{x} {y - slate_height}L{end_x} {end_y - slate_height}V{end_y}"
 }
 
 fn eaves_below(slate: Slate) -> (Int, Int) {
   if slate.below() is some(lower) { return eaves_below(lower) }
   foot = slate.rafter.foot
-  overhang = if foot.x < slate.rafter.top.x { -14 } else { 14 }
-  (foot.x + overhang, Int(foot.y) + 9)
+  (foot.x + 14 * layout.downhill(slate), Int(foot.y) + 9)
 }

@@ -59,6 +59,10 @@ pub table Timber | label: Str           | top: Point    | foot: Point   | part: 
 // Every timber runs downhill, from its top to its foot.
 claim every timber: Timber { timber.top.y < timber.foot.y }
 
+pub fn Timber.middle(self) -> (Int, Int) {
+  ((Int(@top.x) + @foot.x) / 2, (Int(@top.y) + @foot.y) / 2)
+}
+
 fn Timber.fall(self) -> Int { Int(@foot.y) - @top.y }
 fn Timber.reach(self) -> Int { (Int(@foot.x) - @top.x).abs() }
 
@@ -104,8 +108,8 @@ pub fn Timber.next(self) -> Timber? {
 // The spot that a timber drips on once it sags. That's the one under its middle, or the downhill
 // one if its middle lies between two.
 pub fn Timber.sag_spot(self) -> Spot {
-  middle = (Int(@top.x) + @foot.x) / 2
-  if @foot.x < @top.x { (middle - 1) / spot_width } else { middle / spot_width }
+  (x, _) = @middle()
+  if @foot.x < @top.x { (x - 1) / spot_width } else { x / spot_width }
 }
 
 pub type Outlet = gutter | drip(Spot)
