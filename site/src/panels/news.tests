@@ -1,8 +1,6 @@
 import ../rules/inn { Inn }
 import ../rules/roof { Roof }
-import ../rules/weather { Weather }
-
-fn steady() -> Weather { Weather { rain: :steady, gale: none, hourly: [4, 4, 4] } }
+import ../rules/samples { steady }
 
 test "a room is in the news in the hour that the water first reaches it" {
   wet = night.pass(

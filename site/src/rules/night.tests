@@ -1,9 +1,7 @@
 import ./roof { Wear }
 import ./rot { Rot, Woodwork }
-import ./samples
+import ./samples { steady }
 import ./weather { Side }
-
-fn steady(gale: Side? = none) -> Weather { Weather { rain: :steady, gale, hourly: [4, 4, 4] } }
 
 test "the books add up for a night that's worked out by hand" {
   // Three broken slates each let in 8 pints an hour, and a cracked one lets in 4.

@@ -88,15 +88,6 @@ test "the roof of a wing that isn't built can't be mended" {
   }
 }
 
-test "a new timber is sound and dry, and the old one's water counts as dried" {
-  var wet = night.pass(with_cash(100), with_cash(100).weather().at_its_worst()).after
-  expect (wet.water.in_timber(:west_knee), wet.water.dried) == (8, 0)
-  Order.replace(:west_knee).carry_out(edit wet)
-  wet = shift.do_jobs(wet, none).after
-  expect (wet.water.in_timber(:west_knee), wet.water.dried) == (0, 8)
-  expect wet.woodwork.rot_in(:west_knee) == 0
-}
-
 test "Do this next is free, even in debt, and leaves the rest of both lists in order" {
   var busy = with_cash(1000)
   for order in [

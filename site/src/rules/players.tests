@@ -10,40 +10,40 @@ import ./survey
 // Each does all that the one before does, and more.
 pub type Habit = idler | bucketeer | mender | builder
 
-type Player { game: Game, diary: Diary }
+// An order that's refused is simply left undone.
+fn Game.order(edit self, order: Order) { _ = @play(:order(order)) }
 
-fn Player.order(edit self, order: Order) {
-  if @game.play(:order(order)) { @diary.moves.push(:order(order)) }
-}
+fn Game.open_doors(edit self) { _ = @play(:open_doors) }
+fn Game.diary(self) -> Diary { Diary(@inn.seed, moves: @moves) }
 
 pub fn play(habit: Habit, seed: Int, seasons: Int = 40) -> Diary {
-  var player = Player { game: Diary(seed).replay(), diary: Diary(seed) }
-  while player.game.inn.ending() is none and player.game.inn.turn < seasons {
-    if habit != :idler { player.set_buckets() }
-    if habit is :mender | :builder { player.mend() }
-    if habit == :builder { player.improve() }
-    if habit != :idler { player.choose_porters() }
-    player.open_doors()
+  var game = Diary(seed).replay()
+  while game.inn.ending() is none and game.inn.turn < seasons {
+    if habit != :idler { game.set_buckets() }
+    if habit is :mender | :builder { game.mend() }
+    if habit == :builder { game.improve() }
+    if habit != :idler { game.choose_porters() }
+    game.open_doors()
   }
 
-  player.diary
+  game.diary()
 }
 
 // A mender who always keeps a survey, tars what has to wait, and puts sagging rafters first.
 pub fn play_with_care(seed: Int) -> Diary {
-  var player = Player { game: Diary(seed).replay(), diary: Diary(seed) }
-  while player.game.inn.ending() is none {
-    player.order(:inspect)
-    player.set_buckets()
-    player.mend()
-    player.hurry_rafters()
-    player.tar_with_care()
-    player.set_buckets()
-    player.choose_porters()
-    player.open_doors()
+  var game = Diary(seed).replay()
+  while game.inn.ending() is none {
+    game.order(:inspect)
+    game.set_buckets()
+    game.mend()
+    game.hurry_rafters()
+    game.tar_with_care()
+    game.set_buckets()
+    game.choose_porters()
+    game.open_doors()
   }
 
-  player.diary
+  game.diary()
 }
 
 // Late games that have, between them, all the kinds of leak that the test below lists.
@@ -64,80 +64,74 @@ test "the bodged games have leaking wings, sags, and water and patches that reac
 
 // A builder who loses heart after six years, and from then on only sets buckets and tars holes.
 fn build_then_bodge(seed: Int, seasons: Int) -> Diary {
-  diary = play(:builder, seed, seasons: 24)
-  var player = Player { game: diary.replay(), diary }
-  while player.game.inn.ending() is none and player.game.inn.turn < seasons {
-    player.open_doors()
-    player.order(:inspect)
-    for slate in player.game.inn.slates() {
-      if not player.game.inn.roof.is_patched(slate) { player.order(:patch(slate)) }
+  var game = play(:builder, seed, seasons: 24).replay()
+  while game.inn.ending() is none and game.inn.turn < seasons {
+    game.open_doors()
+    game.order(:inspect)
+    for slate in game.inn.slates() {
+      if not game.inn.roof.is_patched(slate) { game.order(:patch(slate)) }
     }
 
-    player.set_buckets()
+    game.set_buckets()
   }
 
-  player.diary
+  game.diary()
 }
 
-fn Player.open_doors(edit self) {
-  if @game.play(:open_doors) { @diary.moves.push(:open_doors) }
-}
-
-fn Player.set_buckets(edit self) {
-  for stream in night.pass(@game.inn, @game.inn.weather()).storm.streams {
+fn Game.set_buckets(edit self) {
+  for stream in night.pass(@inn, @inn.weather()).storm.streams {
     if stream.route.outlet is :drip(spot) { @order(:place_bucket(spot)) }
   }
 }
 
-fn Player.choose_porters(edit self) {
+fn Game.choose_porters(edit self) {
   costs = List.filled_by(inn.most_porters + 1, porters => {
-    accounts =
-      night.pass(inn.Inn { ..@game.inn, porters }, @game.inn.weather().at_its_worst()).accounts
+    accounts = night.pass(inn.Inn { ..@inn, porters }, @inn.weather().at_its_worst()).accounts
     accounts.wages + accounts.refunds
   })
 
   best = costs.find(costs.min() else 0) else 0
-  while @game.inn.porters < best { @order(:hire_porter) }
-  while @game.inn.porters > best { @order(:dismiss_porter) }
+  while @inn.porters < best { @order(:hire_porter) }
+  while @inn.porters > best { @order(:dismiss_porter) }
 }
 
-fn Player.mend(edit self) {
-  for leak in @game.inn.roof.leaks().sorted_by(leak => -Int(leak.size)) {
-    if @game.inn.woodwork.sags(leak.hole.rafter) { @order(:replace(leak.hole.rafter)) }
+fn Game.mend(edit self) {
+  for leak in @inn.roof.leaks().sorted_by(leak => -Int(leak.size)) {
+    if @inn.woodwork.sags(leak.hole.rafter) { @order(:replace(leak.hole.rafter)) }
     @order(:reslate(leak.hole))
   }
 
-  if @game.inn.turn % 8 == 7 { @order(:inspect) }
-  for timber in @game.inn.timbers() {
-    if @game.inn.known_rot(timber) is some(30..) and @game.inn.roof.leaks().size < 3 {
+  if @inn.turn % 8 == 7 { @order(:inspect) }
+  for timber in @inn.timbers() {
+    if @inn.known_rot(timber) is some(30..) and @inn.roof.leaks().size < 3 {
       @order(:replace(timber))
     }
   }
 }
 
-fn Player.hurry_rafters(edit self) {
-  for leak in @game.inn.roof.leaks() {
-    if @game.inn.woodwork.sags(leak.hole.rafter) { @order(:do_next(:timber(leak.hole.rafter))) }
+fn Game.hurry_rafters(edit self) {
+  for leak in @inn.roof.leaks() {
+    if @inn.woodwork.sags(leak.hole.rafter) { @order(:do_next(:timber(leak.hole.rafter))) }
   }
 }
 
 // A patch has to save guests from the water, or send that to the gutter.
-fn Player.tar_with_care(edit self) {
-  for leak in @game.inn.roof.leaks() {
-    var tarred = copy @game.inn
+fn Game.tar_with_care(edit self) {
+  for leak in @inn.roof.leaks() {
+    var tarred = copy @inn
     tarred.roof.patch(leak.hole)
-    (some(before), some(after)) = (survey.forecast(@game.inn), survey.forecast(tarred)) else return
+    (some(before), some(after)) = (survey.forecast(@inn), survey.forecast(tarred)) else return
     if after.accounts.refunds < before.accounts.refunds or after.roof.entry_for(leak.hole) is none {
       @order(:patch(leak.hole))
     }
   }
 }
 
-fn Player.improve(edit self) {
-  if not @game.inn.roof.leaks().is_empty() { return }
+fn Game.improve(edit self) {
+  if not @inn.roof.leaks().is_empty() { return }
   @order(:build(:west_wing))
   @order(:build(:east_wing))
-  for booking in @game.inn.bookings() {
-    if @game.inn.cash > 60 { @order(:furnish(booking.room)) }
+  for booking in @inn.bookings() {
+    if @inn.cash > 60 { @order(:furnish(booking.room)) }
   }
 }

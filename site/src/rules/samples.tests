@@ -1,9 +1,13 @@
-// Inns in every state of repair, which a few seasons of play would seldom reach.
+// Weather that's easy to work out by hand, and inns in every state of repair, which a few seasons
+// of play would seldom reach.
 import random
 import ./frame { Part, Spot }
 import ./inn { Inn }
 import ./roof { Roof }
 import ./rot { Rot, Woodwork }
+import ./weather { Side, Weather }
+
+pub fn steady(gale: Side? = none) -> Weather { Weather { rain: :steady, gale, hourly: [4, 4, 4] } }
 
 // It's surveyed, and may have wings, holes, patches, sags, damp timbers and part-full buckets.
 pub fn inn_from(seed: Int) -> Inn {

@@ -1,4 +1,5 @@
 import ./night
+import ./orders { Order }
 import ./roof { Slate }
 import ./rot { Woodwork }
 
@@ -47,8 +48,9 @@ test "slates wait on a sagging rafter until the carpenter has replaced it" {
   expect do_jobs(first.after, none).finished == [:timber(:west_1), :slates(:west_1)]
 }
 
-test "a patch goes with the old slates, and the old timber's water counts as dried" {
-  booked = with_booked([:slates(:east_1), :timber(:west_knee)])
+test "a patch goes with the old slates, a new timber is sound, and the old one's water counts as dried" {
+  var booked = inn.inherit(1)
+  for order in [Order.reslate(:east_1), :replace(:west_knee)] { order.carry_out(edit booked) }
   var dawn = night.pass(booked, booked.weather().at_its_worst()).after
   dawn.roof.patch(:east_1)
   expect (dawn.water.in_timber(:west_knee), dawn.water.dried) == (8, 0)
