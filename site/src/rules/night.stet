@@ -47,7 +47,13 @@ pub fn Night.wind_damage(self, slate: Slate) -> Damage? {
   wind.damage_to(slate, @before.roof, @roof)
 }
 
+// The slates that were worn but whole by day, and that had a hole by the time that the rain fell.
 pub fn Night.holed_slates(self) -> List<Slate> {
+  claim every slate: Slate {
+    result.has(slate)
+      == (@before.roof.condition(slate) == :worn and @roof.condition(slate).hole > 0)
+  }
+
   Slate.all.filter(slate => @wind_damage(slate) == :holed)
 }
 

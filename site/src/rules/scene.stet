@@ -43,6 +43,7 @@ pub data Scene {
 // By day the water is only drawn if there's a survey to say where it will go.
 pub fn by_day(inn: Inn, forecast: Night?) -> Scene {
   claim if forecast is some(feared) { result.loosening == feared.loosened_slates() }
+  claim if forecast is some(feared) { result.failing == feared.holed_slates() }
 
   var scene = Scene { time: :day, inn, rooms: rooms_of(inn), porters: porters_at(inn, []) }
   feared = forecast else return scene
