@@ -48,15 +48,20 @@ test "a west heel that's left to sag drips from its foot, on Otter" {
   expect at_risk.has("Otter") and at_risk.has("Newt")
 }
 
+// README.md gives this as its example, with the same figures.
 test "doing as the welcome says keeps every guest dry on the first night" {
   tab = open_tab("/")
+  expect till(tab) == "£80" and tab.is_visible("0 porters")
+  expect tab.is_visible("Guests may get wet in Swan, Otter and Coot, for up to £31 in refunds.")
   for place in [
     "east side of Coot", "east side of Otter", "west side of Swan", "east side of Swan",
   ] {
     tab.click("Bucket over the {place}")
   }
 
+  expect till(tab) == "£68"
   tab.click("Hire a porter")
+  expect tab.is_visible("8 guests will pay £92. Upkeep and wages come to £49.")
   expect tab.is_visible("Every guest will stay dry.")
   visit.skip_night(tab)
   expect tab.is_visible("No complaints") and till(tab) == "£111"
